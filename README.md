@@ -1,0 +1,3 @@
+# dissolve
+
+An optimizer that replaces short-lived records with plain variables. SPEC.md describes it.

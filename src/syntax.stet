@@ -1,0 +1,94 @@
+// The tree of a program. Every position is a byte offset in the source.
+
+pub type Type = int | bool | nil | text | record(Text)
+
+pub fn Type.spelling(self) -> Text {
+  match self {
+    :int => "int"
+    :bool => "bool"
+    :nil => "nil"
+    :text => "text"
+    :record(name) => name
+  }
+}
+
+// An operator with a higher level binds tighter. One comes before any that its symbol begins with,
+// since the parser tries them in this order.
+pub table Operator | symbol: Str | level: Int {
+  either           | "or"        | 1
+  both             | "and"       | 2
+  equal            | "=="        | 4
+  unequal          | "!="        | 4
+  at_most          | "<="        | 4
+  at_least         | ">="        | 4
+  less             | "<"         | 4
+  greater          | ">"         | 4
+  plus             | "+"         | 5
+  minus            | "-"         | 5
+  times            | "*"         | 6
+  quotient         | "/"         | 6
+  remainder        | "%"         | 6
+}
+
+pub const choice_level = 0
+pub const not_level = 3
+pub const comparison_level = 4
+pub const negate_level = 7
+pub const atom_level = 8
+
+// What an expression does with its operands, which are evaluated from left to right.
+pub type Kind =
+  | number(Int)
+  | truth(Bool)
+  | nil
+  | text(Text)
+  | local(Text)
+  | global(Text)
+  | field(Text)  // has one operand, the record
+  | invert       // `not a`
+  | negate       // `-a`
+  | binary(Operator)
+  | choice  // `a ? b : c`
+  | call(Text)
+  | new(record: Text, fields: List<Text>)  // has an operand for each field, as they were written
+
+pub data Expr { kind: Kind, operands: List<Expr>, at: Size, height: Int }
+
+pub fn Expr.new(take kind: Kind, take operands: List<Expr> = [], at: Size = 0) -> Expr {
+  height = 1 + (operands.map(operand => operand.height).max() else 0)
+  Expr { kind, operands, at, height }
+}
+
+// A declaration is an assignment here. The parser checks scopes, and the printer restores them.
+pub type Statement =
+  | assign(target: Expr, value: Expr)  // to a local, a global or a field
+  | call(Expr)
+  | print(List<Expr>)
+  | branch(condition: Expr, yes: List<Statement>, no: List<Statement>)
+  | repeat(condition: Expr, body: List<Statement>, at: Size)
+  | break_loop
+  | continue_loop
+  | leave(value: Expr?, at: Size)
+
+// A field, a parameter or a global.
+pub data Slot { type: Type, at: Size }
+
+pub data Record { fields: Map<Text, Slot> }
+
+pub data Function {
+  parameters: List<Text>,
+  result: Slot?,
+  // The parameters and the variables. Those whose types aren't written are added by the checker.
+  locals: Map<Text, Slot>,
+  body: List<Statement>,
+  at: Size,
+}
+
+pub data Program {
+  records: Map<Text, Record> = Map(),
+  globals: Map<Text, Slot> = Map(),
+  functions: Map<Text, Function> = Map(),
+}
+
+// Why a source isn't a program.
+pub data Mistake { message: Text, at: Size }
