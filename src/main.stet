@@ -3,7 +3,7 @@ import cli
 import io
 import scan
 import system
-import ./parser
+import ./checker
 
 // Replaces short-lived records with plain variables.
 data Options { file: cli.FileOrDash }
@@ -18,7 +18,7 @@ fn main() -> u8 {
   options = cli.read<Options>("dissolve") catch e { return cli.report(e) }
   bytes = io.reader_or_stdin(options.file.path()).read_all() catch e { return report(2, "{e}") }
   source = bytes.utf8() else return report(2, "the program isn't UTF-8")
-  _ = parser.parse(source) catch e {
+  _ = checker.read_program(source) catch e {
     position = scan.position(source, e.at)
     return report(2, "{position.line}:{position.column}: {e.message}")
   }
