@@ -1,26 +1,76 @@
-// The command: it reads a program, and reports the first mistake in it.
+// The command line. It exits with 1 if the program that it runs stops with an error, with 2 if the
+// command line or the program can't be read, and with 3 if output was lost.
 import cli
 import io
 import scan
 import system
 import ./checker
+import ./machine
+import ./syntax { Program }
 
 // Replaces short-lived records with plain variables.
-data Options { file: cli.FileOrDash }
+type Command =
+  | run(file: cli.FileOrDash, numbers: List<Int>)  // run a program as it's written
 
-Options is cli.Cli { file as "FILE" }
+Command is cli.Cli
+
+type Failure = stopped(Text) | bad_input(Text)
+
+// A program, and the name and text of the file that it came from.
+data Source { name: Text, text: Text, program: Program }
+
+fn located(name: Str, text: Str, at: Size, message: Str) -> Text {
+  position = scan.position(text, at)
+  "{name}:{position.line}:{position.column}: {message}"
+}
+
+fn load(file: cli.FileOrDash) -> Source {
+  name: Text = file.text()
+  bytes = io.reader_or_stdin(file.path()).read_all() catch e { fail Failure.bad_input("{e}") }
+  text = bytes.into_text() else fail Failure.bad_input("{name} isn't UTF-8")
+  program = checker.read_program(text) catch e {
+    fail Failure.bad_input(located(name, text, e.at, e.message))
+  }
+
+  Source { name, text, program }
+}
+
+fn check_arguments(program: Program, numbers: [Int]) {
+  parameters = program.functions["main"].parameters
+  if numbers.size != parameters.size {
+    wanted = parameters.size.with_noun("number", "numbers")
+    fail Failure.bad_input("main({parameters.join(", ")}) takes {wanted}, but got {numbers.size}")
+  }
+}
+
+fn run(source: Source, numbers: [Int]) {
+  check_arguments(source.program, numbers)
+  io.with_stdout(add => {
+    outcome = machine.run(source.program, numbers, line => add("{line}\n"))
+    if outcome.stop is some(stop) {
+      fail Failure.stopped(located(source.name, source.text, stop.at, stop.fault.message))
+    }
+  })
+}
+
+fn obey(command: Command) {
+  match command {
+    :run(file, numbers) => run(load(file), numbers)
+  }
+}
 
 fn report(exit_code: u8, message: Str) -> u8 {
   io.report(exit_code, "dissolve: {system.unquoted_line(message)}")
 }
 
 fn main() -> u8 {
-  options = cli.read<Options>("dissolve") catch e { return cli.report(e) }
-  bytes = io.reader_or_stdin(options.file.path()).read_all() catch e { return report(2, "{e}") }
-  source = bytes.utf8() else return report(2, "the program isn't UTF-8")
-  _ = checker.read_program(source) catch e {
-    position = scan.position(source, e.at)
-    return report(2, "{position.line}:{position.column}: {e.message}")
+  command = cli.read<Command>("dissolve") catch e { return cli.report(e) }
+  obey(command) catch e {
+    return match e {
+      Failure(:stopped(message)) => report(1, message)
+      Failure(:bad_input(message)) => report(2, message)
+      io.Error(reason) => report(3, "the output is incomplete: {reason}")
+    }
   }
 
   0
