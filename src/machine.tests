@@ -1,4 +1,7 @@
 import ./checker
+import ./model
+import ./printer
+import ./samples
 
 const declarations = `
   record P { x: int, y: int }
@@ -50,4 +53,21 @@ test "allocations are counted for each record type" {
   body = `while n > 0 { g = new P { x: n, y: n } n = n - 1 }`
   program = checker.read_program("{declarations} fn main(n: int) \{ {body} }")
   expect run(program, [3], _ => {}).allocations == [3, 0]
+}
+
+test "a random program, printed and read again, runs as the model says" {
+  var finished = 0
+  for seed in 0..200 {
+    program = checker.read_program(samples.program(seed))
+    observed = model.observe(program, [seed % 6])
+    var lines = List<Text>()
+    outcome =
+      run(checker.read_program(printer.print(program)), [seed % 6], line => lines.push(line))
+    expect lines == observed.lines and outcome.stop?.fault.name == observed.fault
+    expect outcome.allocations.sum() == observed.allocated
+    if observed.fault is none { finished += 1 }
+  }
+
+  // The samples would test little if most stopped early, or if none did.
+  expect 150 < finished < 200
 }

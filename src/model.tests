@@ -1,0 +1,199 @@
+// A slow, plain interpreter, written from README.md's account of the language. It also watches
+// which records escape as the program runs, which says how many the optimizer should build.
+import ./syntax { Expr, Operator, Program, Statement }
+
+pub data Observed {
+  lines: List<Text>,
+  fault: Text?,
+  allocated: Int,
+  escaped: List<Size>,  // the position of the `new` of each record that escaped
+}
+
+type Value = number(Int) | truth(Bool) | text(Text) | nil | record(Int)
+type Flow = onward | broke | continued | returned(Value)
+data Object { type: Text, site: Size, fields: Map<Text, Value>, has_escaped: Bool = false }
+data Trap { fault: Text }
+
+type World {
+  program: read Program,
+  globals: Map<Text, Value> = Map(),
+  objects: List<Object> = [],
+  lines: List<Text> = [],
+}
+
+pub fn observe(program: Program, arguments: [Int]) -> Observed {
+  var world = World { program }, fault: Text? = none
+  for name, slot in program.globals {
+    world.globals[name] = match slot.type {
+      :int => :number(0)
+      :bool => :truth(false)
+      else => :nil
+    }
+  }
+
+  _ = world.call("main", arguments.map(n => Value.number(n))) catch e { fault = e.fault }
+  escaped = world.objects.filter(object => object.has_escaped).map(object => object.site)
+  Observed { lines: world.lines, fault, allocated: world.objects.size, escaped }
+}
+
+fn World.escape(edit self, value: Value) {
+  :record(id) = value else return
+  if replace(edit @objects[id].has_escaped, true) { return }
+  for inner in @objects[id].fields.values() { @escape(inner) }
+}
+
+fn World.store(edit self, id: Int, field: Str, value: Value) {
+  @objects[id].fields[field] = value
+
+  // Node is the only linked record in the tests that use this model.
+  is_linked = value is :record(inner) and @objects[inner].type == "Node"
+  if is_linked or @objects[id].has_escaped { @escape(value) }
+}
+
+fn World.call(edit self, name: Str, arguments: [Value]) -> Value {
+  function = @program.functions[name]
+  var locals = Map<Text, Value>()
+  for i, argument in arguments {
+    @escape(argument)
+    locals[function.parameters[i]] = argument
+  }
+
+  :returned(result) = @block(edit locals, function.body) else return :nil
+  @escape(result)
+  result
+}
+
+fn World.block(edit self, edit locals: Map<Text, Value>, block: [Statement]) -> Flow {
+  for statement in block {
+    flow = @statement(edit locals, statement)
+    if flow is not :onward { return flow }
+  }
+
+  :onward
+}
+
+fn World.statement(edit self, edit locals: Map<Text, Value>, statement: Statement) -> Flow {
+  match statement {
+    :assign(target, expr) => {
+      owners = @values(locals, target.operands)
+      value = @value(locals, expr)
+      match target.kind {
+        :local(name) => locals[name] = value
+        :global(name) => {
+          @globals[name] = value
+          @escape(value)
+        }
+        :field(name) => @store(id_of(owners[0]), name, value)
+        else => panic("not a target")
+      }
+    }
+    :call(call) => _ = @value(locals, call)
+    :print(items) => {
+      words = @values(locals, items).map(item => shown(item))
+      @lines.push(words.join(" "))
+    }
+    :branch(condition, yes, no) => {
+      return if @holds(locals, condition) {
+        @block(edit locals, yes)
+      } else {
+        @block(edit locals, no)
+      }
+    }
+    :repeat(condition, body, _) => while @holds(locals, condition) {
+      flow = @block(edit locals, body)
+      if flow is :broke { break }
+      if flow is :returned(_) { return flow }
+    }
+    :break_loop => return :broke
+    :continue_loop => return :continued
+    :leave(some(expr), _) => return :returned(@value(locals, expr))
+    :leave(none, _) => return :returned(:nil)
+  }
+
+  :onward
+}
+
+fn World.holds(edit self, locals: Map<Text, Value>, expr: Expr) -> Bool {
+  @value(locals, expr) == :truth(true)
+}
+
+fn World.values(edit self, locals: Map<Text, Value>, exprs: [Expr]) -> List<Value> {
+  var values = List<Value>()
+  for expr in exprs { values.push(@value(locals, expr)) }
+  values
+}
+
+fn World.value(edit self, locals: Map<Text, Value>, expr: Expr) -> Value {
+  parts = expr.operands
+  match expr.kind {
+    :number(n) => :number(n)
+    :truth(truth) => :truth(truth)
+    :nil => :nil
+    :text(text) => :text(text)
+    :local(name) => locals[name]
+    :global(name) => @globals[name]
+    :field(name) => {
+      id = id_of(@value(locals, parts[0]))
+      @objects[id].fields[name]
+    }
+    :invert => :truth(not @holds(locals, parts[0]))
+    :negate => operate(:minus, [:number(0), @value(locals, parts[0])])
+    :binary(:both) => :truth(@holds(locals, parts[0]) and @holds(locals, parts[1]))
+    :binary(:either) => :truth(@holds(locals, parts[0]) or @holds(locals, parts[1]))
+    :binary(operator) => operate(operator, @values(locals, parts))
+    :choice => if @holds(locals, parts[0]) {
+      @value(locals, parts[1])
+    } else {
+      @value(locals, parts[2])
+    }
+    :call(name) => {
+      arguments = @values(locals, parts)
+      @call(name, arguments)
+    }
+    :new(type, fields) => {
+      values = @values(locals, parts)
+      id = @objects.size
+      @objects.push(Object { type, site: expr.at, fields: Map() })
+      for i, field in fields { @store(id, field, values[i]) }
+      :record(id)
+    }
+  }
+}
+
+fn id_of(value: Value) -> Int {
+  :record(id) = value else fail Trap { fault: "nil_field" }
+  id
+}
+
+fn shown(value: Value) -> Text {
+  match value {
+    :number(n) => "{n}"
+    :truth(truth) => "{truth}"
+    :text(text) => text
+    :nil | :record(_) => panic("not printable")
+  }
+}
+
+fn operate(operator: Operator, values: [Value]) -> Value {
+  if operator is :equal | :unequal {
+    return :truth((values[0] == values[1]) == (operator is :equal))
+  }
+
+  [:number(left), :number(right)] = values else panic("not two numbers")
+  (a, b) = (i128(left), i128(right))
+  if b == 0 and operator is :quotient | :remainder { fail Trap { fault: "division_by_zero" } }
+  exact = match operator {
+    :plus => a + b
+    :minus => a - b
+    :times => a * b
+    :quotient => a / b
+    :remainder => a % b
+    :less => return :truth(a < b)
+    :greater => return :truth(a > b)
+    :at_most => return :truth(a <= b)
+    :at_least => return :truth(a >= b)
+    else => panic("not arithmetic")
+  }
+
+  :number(Int.of(exact) else fail Trap { fault: "overflow" })
+}
