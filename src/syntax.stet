@@ -92,3 +92,34 @@ pub data Program {
 
 // Why a source isn't a program.
 pub data Mistake { message: Text, at: Size }
+
+pub fn local(name: Str) -> Expr { Expr(:local(name)) }
+
+pub fn set(name: Str, take value: Expr) -> Statement { :assign(local(name), value) }
+
+pub fn negation(take condition: Expr) -> Expr {
+  match condition.kind {
+    :truth(truth) => Expr(:truth(not truth))
+    :invert => condition.operands[0]
+    :binary(:equal) => Expr(:binary(:unequal), condition.operands)
+    :binary(:unequal) => Expr(:binary(:equal), condition.operands)
+    else => Expr(:invert, [condition])
+  }
+}
+
+// Returns a loop that runs `prelude` before each test of its condition.
+pub fn loop_after(
+  take prelude: List<Statement>,
+  take condition: Expr,
+  take body: List<Statement>,
+  at: Size,
+) -> Statement {
+  if prelude.is_empty() { return :repeat(condition, body, at) }
+  prelude.push(:branch(negation(condition), [:break_loop], []))
+  :repeat(Expr(:truth(true)), prelude + body, at)
+}
+
+// Says whether `test` holds for this expression or for any that's inside it.
+pub fn Expr.contains(self, test: fn(Expr) -> Bool) -> Bool {
+  test(self) or @operands.any(operand => operand.contains(test))
+}

@@ -1,0 +1,134 @@
+// Moves parts of a function's expressions into statements, keeping the order in which they run.
+// Afterwards:
+// - a `new` is never compared, and its fields are never used, before a variable holds it
+// - `?:` never chooses between records
+// - no record is passed to a call that `and`, `or` or `?:` might skip
+//
+// So whatever a statement hands over, it hands over every time that it completes.
+import ./locals { Locals }
+import ./syntax { Expr, Function, Program, Statement, local, set }
+
+pub fn hoist(program: Program, function: Function) -> Function {
+  var locals = Locals(program, function.locals)
+  body = block(edit locals, function.body)
+  Function { ..function, locals: locals.slots, body }
+}
+
+fn block(edit locals: Locals, statements: [Statement]) -> List<Statement> {
+  var out = List<Statement>()
+  for each in statements {
+    last = statement(edit locals, each, edit out)
+    out.push(last)
+  }
+
+  out
+}
+
+// This and the functions below add to `out` whatever has to run before the thing that they return.
+fn statement(edit locals: Locals, original: Statement, edit out: List<Statement>) -> Statement {
+  match original {
+    :assign(target, expr) => {
+      owner_count = target.operands.size
+      parts = operands(edit locals, target.operands + [expr], edit out, named: owner_count)
+      :assign(Expr(target.kind, parts[..owner_count], target.at), parts[owner_count])
+    }
+    :call(call) => :call(value(edit locals, call, edit out))
+    :print(items) => :print(operands(edit locals, items, edit out))
+    :branch(condition, yes, no) => {
+      test = value(edit locals, condition, edit out)
+      :branch(test, block(edit locals, yes), block(edit locals, no))
+    }
+    :repeat(condition, body, at) => {
+      part = apart(edit locals, condition)
+      syntax.loop_after(part.prelude, part.value, block(edit locals, body), at)
+    }
+    :leave(some(expr), at) => :leave(value(edit locals, expr, edit out), at)
+    :leave(none, _) | :break_loop | :continue_loop => original
+  }
+}
+
+// An expression, and what has to run before it.
+data Part { prelude: List<Statement>, value: Expr }
+
+fn apart(edit locals: Locals, expr: Expr) -> Part {
+  var prelude = List<Statement>()
+  last = value(edit locals, expr, edit prelude)
+  Part { prelude, value: last }
+}
+
+fn Part.needs_branch(self, locals: Locals) -> Bool {
+  not @prelude.is_empty()
+    or @value.contains(
+      expr => expr.kind is :call(_) and expr.operands.any(it => locals.is_record(it))
+    )
+}
+
+fn Part.into(take self, name: Str) -> List<Statement> { @prelude + [set(name, @value)] }
+
+fn value(edit locals: Locals, expr: Expr, edit out: List<Statement>) -> Expr {
+  match expr.kind {
+    :binary(:both | :either) => {
+      left = value(edit locals, expr.operands[0], edit out)
+      right = apart(edit locals, expr.operands[1])
+      if not right.needs_branch(locals) { return Expr(expr.kind, [left, right.value], expr.at) }
+      name = locals.add("test", :bool)
+      goes_on = if expr.kind is :binary(:both) { local(name) } else { syntax.negation(local(name)) }
+      out.push(set(name, left))
+      out.push(:branch(goes_on, right.into(name), []))
+      local(name)
+    }
+    :choice => {
+      condition = value(edit locals, expr.operands[0], edit out)
+      yes = apart(edit locals, expr.operands[1])
+      no = apart(edit locals, expr.operands[2])
+      if not (locals.is_record(expr) or yes.needs_branch(locals) or no.needs_branch(locals)) {
+        return Expr(:choice, [condition, yes.value, no.value], expr.at)
+      }
+
+      type = locals.type_of(expr)
+      name = locals.add("chosen", type)
+      out.push(:branch(condition, yes.into(name), no.into(name)))
+      local(name)
+    }
+    else => {
+      named = if expr.kind is :field(_) | :binary(_) { expr.operands.size } else { 0 }
+      Expr(expr.kind, operands(edit locals, expr.operands, edit out, named), expr.at)
+    }
+  }
+}
+
+// The first `named` operands are put in variables if they're a `new`.
+fn operands(
+  edit locals: Locals,
+  exprs: [Expr],
+  edit out: List<Statement>,
+  named: Int = 0,
+) -> List<Expr> {
+  var done = List<Expr>(), held = 0
+  for i, expr in exprs {
+    var part = apart(edit locals, expr)
+    if i < named and part.value.kind is :new(_, _) {
+      part.value = hold(edit locals, copy part.value, edit part.prelude)
+    }
+
+    // The earlier operands have to be evaluated before this one's statements run.
+    if not part.prelude.is_empty() {
+      for earlier in held..i { done[earlier] = hold(edit locals, done[earlier], edit out) }
+      held = i
+      out.append(take part.prelude)
+    }
+
+    done.push(take part.value)
+  }
+
+  done
+}
+
+// Evaluates an expression now. Only a statement can change a local, so one needs no copy.
+fn hold(edit locals: Locals, expr: Expr, edit out: List<Statement>) -> Expr {
+  if expr.kind is :number(_) | :truth(_) | :nil | :text(_) | :local(_) { return expr }
+  type = locals.type_of(expr)
+  name = locals.add("held", type)
+  out.push(set(name, expr))
+  local(name)
+}

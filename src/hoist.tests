@@ -1,0 +1,45 @@
+import ./checker
+import ./model
+import ./printer
+import ./samples
+
+fn hoisted(source: Str) -> Text {
+  program = checker.read_program(source)
+  var changed = copy program
+  for name, function in program.functions { changed.functions[name] = hoist(program, function) }
+  printer.print(changed)
+}
+
+// Returns the new body of a main, on one line.
+fn hoisted_main(body: Str) -> Text {
+  declarations = `record P { x: int } global g: P fn f(p: P): bool { return true }`
+  text = hoisted("{declarations} fn main() \{ {body} }")
+  words = (text.cut_text("fn main() \{").1 else panic("there's a main")).words().list()
+  words[..words.size - 1].join(" ")
+}
+
+test "a statement that needs nothing moved is left alone" {
+  body = `var p = new P { x: 1 } print(f(new P { x: 2 }) and p.x > 0)`
+  expect hoisted_main(body) == body
+}
+
+test "what comes before a moved part still runs before it" {
+  expect hoisted_main(`print(g.x, new P { x: 1 }.x)`)
+    == `var held2 = g.x var held = new P { x: 1 } print(held2, held.x)`
+}
+
+test "a call that may be skipped gets a branch, even in a loop's condition" {
+  expect hoisted_main(`while g == nil or f(g) {}`)
+    == `while true { var test = g == nil if not test { test = f(g) } if not test { break } }`
+}
+
+test "random programs behave as they did" {
+  for seed in 0..200 {
+    source = samples.program(seed)
+    before = model.observe(checker.read_program(source), [seed % 6])
+    after = model.observe(checker.read_program(hoisted(source)), [seed % 6])
+    expect (after.lines, after.fault, after.allocated)
+      == (before.lines, before.fault, before.allocated)
+    expect after.escaped.size == before.escaped.size
+  }
+}
