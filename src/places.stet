@@ -1,0 +1,90 @@
+// A place is a variable that holds a record, or a field of one that holds a small record, such as
+// `line.start`. Each has variables of its own that stand in for a record that hasn't been built.
+import ./facts { PlaceId }
+import ./locals { Locals }
+import ./syntax { Expr, Program }
+
+// Without a limit, records that each hold two of the next would need exponentially many variables.
+pub const max_inner_fields = 32
+
+pub data Place {
+  record: Text,
+  root: Text,  // the variable that its path begins with
+  variable: Text,  // holds nil while the record is dissolved, and otherwise the real value
+  id: Text,  // holds 0 unless this record, and each that leads to it, is dissolved
+  fields: Map<Text, Text>,  // each field's variable
+  inner: Map<Text, PlaceId>,  // the fields that are places themselves
+}
+
+pub type Places {
+  pub readonly locals: Locals,
+  pub readonly counter: Text,  // the variable that holds the last id that was given out
+  all: List<Place>,
+  roots: Map<Text, PlaceId>,
+  spares: Map<Text, PlaceId>,  // for each record type
+}
+
+pub fn Places.new(take locals: Locals) -> Places {
+  original = copy locals.slots
+  counter = locals.add("last_id", :int)
+  var places = Places { locals, counter, all: [], roots: Map(), spares: Map() }
+  for name, slot in original {
+    if slot.type is :record(record) { places.roots[name] = places.add(name, name, record) }
+  }
+
+  places
+}
+
+// Says whether a record of this type can stay dissolved inside another. A linked one never can.
+pub fn is_small(program: Program, record: Str) -> Bool {
+  var waiting: List<Text> = [record], count = 0
+  while waiting.pop() is some(next) {
+    for _, slot in program.records[next].fields {
+      count += 1
+      if count > max_inner_fields { return false }
+      if slot.type is :record(inner) { waiting.push(inner) }
+    }
+  }
+
+  true
+}
+
+fn Places.add(edit self, root: Str, variable: Str, record: Str) -> PlaceId {
+  slots = copy @locals.program.records[record].fields
+  var fields = Map<Text, Text>(), inner = Map<Text, PlaceId>()
+  for field, slot in slots {
+    fields[field] = @locals.add("{variable}_{field}", slot.type)
+    if slot.type is :record(held) and is_small(@locals.program, held) {
+      inner[field] = @add(root, fields[field], held)
+    }
+  }
+
+  id = @locals.add("{variable}_id", :int)
+  @all.push(Place { record, root, variable, id, fields, inner })
+  @all.size - 1
+}
+
+pub fn Places.get(self, place: PlaceId) -> read Place { @all[place] }
+
+// Returns the place that an expression reads, if it's one.
+pub fn Places.of(self, expr: Expr) -> PlaceId? {
+  match expr.kind {
+    :local(name) => @roots.get(name)
+    :field(name) => @all[try @of(expr.operands[0])].inner.get(name)
+    else => none
+  }
+}
+
+// Returns a place and all the places inside it.
+pub fn Places.tree(self, place: PlaceId) -> List<PlaceId> {
+  [place] + @all[place].inner.values().flat_map(inner => @tree(inner))
+}
+
+// Returns a place that the program doesn't name, in which to put a record together.
+pub fn Places.spare(edit self, record: Str) -> PlaceId {
+  if @spares.get(record) is some(place) { return place }
+  name = @locals.add("fresh", :record(record))
+  place = @add(name, name, record)
+  @spares[record] = place
+  place
+}
