@@ -23,7 +23,7 @@ fn braced(items: [Text]) -> Text {
 }
 
 // Puts the expression in brackets unless it binds at least as tightly as `level`.
-fn expression(expr: Expr, level: Int = syntax.choice_level) -> Text {
+pub fn expression(expr: Expr, level: Int = syntax.choice_level) -> Text {
   operands = expr.operands
   (text, own_level): (Text, Int) = match expr.kind {
     :number(number) => ("{number}", syntax.atom_level)

@@ -103,6 +103,7 @@ pub fn negation(take condition: Expr) -> Expr {
     :invert => condition.operands[0]
     :binary(:equal) => Expr(:binary(:unequal), condition.operands)
     :binary(:unequal) => Expr(:binary(:equal), condition.operands)
+    :binary(:both) => Expr(:binary(:either), condition.operands.map(operand => negation(operand)))
     else => Expr(:invert, [condition])
   }
 }
@@ -122,4 +123,13 @@ pub fn loop_after(
 // Says whether `test` holds for this expression or for any that's inside it.
 pub fn Expr.contains(self, test: fn(Expr) -> Bool) -> Bool {
   test(self) or @operands.any(operand => operand.contains(test))
+}
+
+// Says whether evaluating an expression can't print, change anything, allocate or stop the program.
+pub fn Expr.is_harmless(self) -> Bool {
+  not @contains(expr => match expr.kind {
+    :field(_) | :negate | :call(_) | :new(_, _) => true
+    :binary(operator) => operator.level > comparison_level
+    :number(_) | :truth(_) | :nil | :text(_) | :local(_) | :global(_) | :invert | :choice => false
+  })
 }
