@@ -97,7 +97,7 @@ pub fn local(name: Str) -> Expr { Expr(:local(name)) }
 
 pub fn set(name: Str, take value: Expr) -> Statement { :assign(local(name), value) }
 
-pub fn negation(take condition: Expr) -> Expr {
+pub fn negation(condition: Expr) -> Expr {
   match condition.kind {
     :truth(truth) => Expr(:truth(not truth))
     :invert => condition.operands[0]

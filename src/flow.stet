@@ -1,0 +1,97 @@
+// Carries the facts through branches and loops.
+part of rewriter
+
+// What holds where a loop's body jumps. Each is none if it never does.
+data LoopExits { breaks: Facts? = none, continues: Facts? = none }
+
+fn meet(take first: Facts?, take second: Facts?) -> Facts? {
+  if first is some(one) and second is some(other) { one.merged(other) } else { first else second }
+}
+
+// Ends the current path, and returns what held on it.
+fn Rewriter.suspend(edit self) -> Facts? {
+  facts = replace(edit @facts, Facts())
+  if replace(edit @is_reachable, false) { facts } else { none }
+}
+
+fn Rewriter.resume(edit self, take facts: Facts?) {
+  @is_reachable = facts is not none
+  @facts = facts else Facts()
+}
+
+// Returns the statements that `write` adds, in place of adding them.
+fn Rewriter.captured(edit self, write: fn(edit Rewriter)) -> List<Statement> {
+  outer = replace(edit @out, [])
+  write(edit self)
+  replace(edit @out, outer)
+}
+
+// Adds an `if`, and calls `write` for each of its arms. A literal condition leaves just one arm.
+fn Rewriter.split(edit self, take condition: Expr, write: fn(edit Rewriter, Bool)) {
+  if condition.kind is :truth(holds) { return write(edit self, holds) }
+  before = copy @facts
+  yes = @captured((edit arm) => write(edit arm, true))
+  after_yes = @suspend()
+  @resume(before)
+  no = @captured((edit arm) => write(edit arm, false))
+  after_no = @suspend()
+  @resume(meet(after_yes, after_no))
+  @out.push(:branch(condition, yes, no))
+}
+
+// Splits on whether a place is dissolved.
+fn Rewriter.split_on(edit self, place: PlaceId, write: fn(edit Rewriter, Bool)) {
+  @split(@reader().is_dissolved(place), (edit arm, is_dissolved) => {
+    arm.assume(place, is_dissolved)
+    write(edit arm, is_dissolved)
+  })
+}
+
+fn Rewriter.assume(edit self, place: PlaceId, is_dissolved: Bool) {
+  if is_dissolved { return @facts.assume(place, true) }
+  for each in @places.tree(place) { @facts.assume(each, false) }
+}
+
+// Adds code that runs for each other place that names a dissolved place's record.
+fn Rewriter.for_each_alias(edit self, place: PlaceId, write: fn(edit Rewriter, PlaceId)) {
+  for alias in @facts.aliases(place) {
+    @split(@reader().have_same_id(alias, place), (edit arm, is_same) => if is_same {
+      write(edit arm, alias)
+    })
+  }
+}
+
+fn Rewriter.jump(edit self, statement: Statement) {
+  @out.push(statement)
+  facts = @suspend()
+  edit exits = @loops[@loops.size - 1]
+  edit target = if statement is :break_loop { exits.breaks } else { exits.continues }
+  target = meet(target.take(), facts)
+}
+
+// Rewrites the loop with weaker and weaker facts at its top, until its body keeps them true.
+// Starting from the last visit's facts keeps nested loops from taking exponential time.
+fn Rewriter.repeat(edit self, condition: Expr, body: [Statement], at: Size) {
+  var head = if @loop_heads.get(at) is some(earlier) { @facts.merged(earlier) } else { @facts }
+  loop {
+    @resume(head)
+    prelude = @captured((edit top) => top.build_within(condition))
+    test = @value(condition)
+    @loops.push(LoopExits { breaks: if test.kind is :truth(true) { none } else { @facts } })
+    rewritten = @captured((edit inside) => inside.block(body))
+    exits = @loops.pop() else panic("the loop was just pushed")
+    again = meet(@suspend(), exits.continues)
+    if again is some(facts) {
+      weaker = head.merged(facts)
+      if weaker != head {
+        head = weaker
+        continue
+      }
+    }
+
+    @out.push(syntax.loop_after(prelude, test, rewritten, at))
+    @resume(exits.breaks)
+    @loop_heads[at] = head
+    return
+  }
+}

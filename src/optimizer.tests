@@ -1,0 +1,90 @@
+import ./checker
+import ./model
+import ./printer
+import ./samples
+
+// Checks the rules on one run, and returns how many records the new program allocated.
+fn check_rules(source: Str, arguments: [Int]) -> Int {
+  program = checker.read_program(source)
+  before = model.observe(program, arguments)
+  after = model.observe(checker.read_program(printer.print(optimize(program))), arguments)
+  expect after.lines == before.lines and after.fault == before.fault
+  expect after.allocated <= before.allocated
+
+  // A statement's records are built just before it, so one that stops partway may have built extra.
+  if before.fault is none { expect after.allocated == before.escaped.size }
+  after.allocated
+}
+
+const declarations = `
+  record Point { x: int, y: int }
+  record Line { a: Point, b: Point }
+  record Node { x: int, next: Node }
+  global kept: Point
+  fn keep(p: Point): int { kept = p p.x = p.x + 100 return 0 }
+  `
+
+fn with_main(body: Str) -> Text { "{declarations}\nfn main(n: int) \{\n{body}\n}" }
+
+fn allocations(body: Str, n: Int) -> Int { check_rules(with_main(body), [n]) }
+
+test "a record is built only on the branch where it escapes, even if it's used afterwards" {
+  body = `
+    var p = new Point { x: 1, y: 2 }
+    var q = p
+    if n > 0 { keep(p) }
+    q.y = 5
+    print(p.x, p.y, q == kept, p == q)
+    `
+  expect allocations(body, 0) == 0 and allocations(body, 1) == 1
+}
+
+test "a record that escapes again and again is built once" {
+  body = `var p = new Point { x: 1, y: 2 } while n > 0 { n = n - 1 keep(p) print(p.x) }`
+  expect allocations(body, 0) == 0 and allocations(body, 5) == 1
+}
+
+test "names that share a record on some paths see each other's changes on just those" {
+  body = `
+    var first = new Point { x: 0, y: 0 }
+    var last = first
+    while n > 0 {
+      last.y = last.y + n
+      print(first == last, first.y)
+      last = new Point { x: last.y, y: last.x }
+      n = n - 1
+    }
+    print(first == last, last.x, last.y)
+    `
+  expect allocations(body, each(0, 1, 4)) == 0
+}
+
+test "a record inside another is dissolved with it, and can escape alone" {
+  body = `
+    var p = new Point { x: 1, y: 2 }
+    var line = new Line { a: p, b: p }
+    if n == 1 { line.b = new Point { x: line.b.y, y: line.b.x } }
+    line.a.x = 7
+    if n == 2 { keep(line.b) }
+    print(p.x, line.a.x, line.b.x, line.a == line.b)
+    `
+  expect allocations(body, each(0, 1)) == 0 and allocations(body, 2) == 1
+}
+
+test "a record that links to itself is built" {
+  expect allocations(`var a = new Node { x: 1, next: nil } a.next = a print(a.next == a)`, 0) == 1
+}
+
+test "a call that's skipped builds nothing" {
+  body = `var p = new Point { x: 1, y: 2 } print(n > 0 and keep(p) == 0, p.x)`
+  expect allocations(body, 0) == 0 and allocations(body, 1) == 1
+}
+
+test "an error in a field that's never read still stops the program" {
+  expect allocations(`print(1) var p = new Point { x: 1 / n, y: kept.x } print(2)`, each(0, 1)) == 0
+}
+
+test "random programs keep every rule" {
+  set_time_limit(120s)
+  for seed in 0..300 { _ = check_rules(samples.program(seed), [seed % 6]) }
+}

@@ -1,0 +1,169 @@
+// Turns a function's records into variables, and builds each record where it escapes.
+//
+// Each place keeps its own copy of its dissolved record's fields. An assignment copies them along
+// with the id, and a change or a build is repeated in every place that has the same id. So places
+// may share a record on some paths and not on others, and nothing is built just because paths meet.
+part escapes, flow
+
+import ./facts { Facts, PlaceId }
+import ./locals { Locals }
+import ./places { Places }
+import ./reads { Reader }
+import ./syntax { Expr, Function, Program, Statement, local, set }
+
+type Rewriter {
+  places: Places,
+  facts: Facts,
+  is_reachable: Bool = true,
+  out: List<Statement> = [],
+  loops: List<LoopExits> = [],
+  loop_heads: Map<Size, Facts> = Map(),  // what held at the top of each loop when it was last seen
+}
+
+// The function must have been hoisted.
+pub fn rewrite(program: Program, function: Function) -> Function {
+  var rewriter = Rewriter { places: Places(Locals(program, function.locals)), facts: Facts() }
+  rewriter.block(function.body)
+  Function { ..function, locals: rewriter.places.locals.slots, body: rewriter.out }
+}
+
+fn Rewriter.reader(self) -> Reader { Reader { places: @places, facts: @facts } }
+
+fn Rewriter.value(self, expr: Expr) -> Expr { @reader().value(expr) }
+
+fn Rewriter.block(edit self, block: [Statement]) {
+  for statement in block {
+    if not @is_reachable { return }
+    @statement(statement)
+  }
+}
+
+// A statement's records are built before any of it runs. The program can't tell, since the original
+// had allocated them earlier still.
+fn Rewriter.statement(edit self, statement: Statement) {
+  match statement {
+    :assign(target, expr) => if target.kind is :field(name) {
+      @store(target, name, expr)
+    } else if @places.of(target) is some(place) {
+      @build_within(expr)
+      @assign(place, expr)
+    } else {
+      @hand_over(expr)
+      @out.push(:assign(target, @value(expr)))
+    }
+    :call(call) => {
+      @build_within(call)
+      @out.push(:call(@value(call)))
+    }
+    :print(items) => {
+      for item in items { @build_within(item) }
+      @out.push(:print(items.map(item => @value(item))))
+    }
+    :branch(condition, yes, no) => {
+      @build_within(condition)
+      @split(@value(condition), (edit arm, holds) => arm.block(if holds { yes } else { no }))
+    }
+    :repeat(condition, body, at) => @repeat(condition, body, at)
+    :break_loop | :continue_loop => @jump(statement)
+    :leave(result, at) => {
+      if result is some(expr) { @hand_over(expr) }
+      @out.push(:leave(result.map(expr => @value(expr)), at))
+      @is_reachable = false
+    }
+  }
+}
+
+// Makes a place name an expression's record, once `build_within` has seen the expression.
+fn Rewriter.assign(edit self, target: PlaceId, expr: Expr) {
+  if expr.kind is :new(record, fields) {
+    root = @places.get(target).root
+    if not expr.contains(inner => inner.kind == :local(root)) {
+      return @create(target, fields, expr)
+    }
+
+    // The new fields are worked out from the old ones, which mustn't be overwritten yet.
+    spare = @places.spare(record)
+    @create(spare, fields, expr)
+    @share(target, spare)
+    for place in @places.tree(spare) { @facts.clear(place) }
+  } else if @places.of(expr) is some(source) {
+    @share(target, source, @value(expr))
+  } else {
+    @assign_real(target, @value(expr))
+  }
+}
+
+fn Rewriter.assign_real(edit self, target: PlaceId, take value: Expr) {
+  @out.push(set(@places.get(target).variable, value))
+  for place in @places.tree(target) {
+    @out.push(set(@places.get(place).id, Expr(:number(0))))
+    @facts.clear(place)
+  }
+}
+
+fn Rewriter.create(edit self, target: PlaceId, fields: [Text], new: Expr) {
+  place = copy @places.get(target)
+  for i, field in fields {
+    if place.inner.get(field) is some(inner) {
+      if new.operands[i].kind is :new(_, inner_fields) {
+        @create(inner, inner_fields, new.operands[i])
+      } else {
+        @assign(inner, new.operands[i])
+      }
+    } else {
+      @out.push(set(place.fields[field], @value(new.operands[i])))
+    }
+  }
+
+  counter = @places.counter
+  @out.push(set(place.variable, Expr(:nil)))
+  @out.push(set(counter, Expr(:binary(:plus), [local(counter), Expr(:number(1))])))
+  @out.push(set(place.id, local(counter)))
+  @facts.create(target, new.at)
+}
+
+// Makes the target name what the source names. `real` is the source's real value, which is needed
+// if a record on the way to it may be real.
+fn Rewriter.share(edit self, target: PlaceId, source: PlaceId, real: Expr? = none) {
+  (to, from) = (copy @places.get(target), copy @places.get(source))
+  value = if @facts.is_dissolved(source) { Expr(:nil) } else { real else local(from.variable) }
+  if target == source { return }
+  if not @facts.may_be_dissolved(source) { return @assign_real(target, value) }
+
+  @out.push(set(to.variable, value))
+  @out.push(set(to.id, local(from.id)))
+  @facts.share(target, source)
+  for field, _ in to.fields { @copy_field(target, source, field) }
+}
+
+fn Rewriter.copy_field(edit self, target: PlaceId, source: PlaceId, field: Str) {
+  if @places.get(target).inner.get(field) is some(inner) {
+    @share(inner, @places.get(source).inner[field])
+  } else {
+    @out.push(set(@places.get(target).fields[field], local(@places.get(source).fields[field])))
+  }
+}
+
+// Rewrites `target = expr`, where the target is a field.
+fn Rewriter.store(edit self, target: Expr, field: Str, expr: Expr) {
+  @build_within(target)
+  owner = @places.of(target.operands[0]) else return @store_in_real(target, expr)
+  inner = @places.of(target)
+  if inner is none { @hand_over(expr) } else { @build_within(expr) }
+
+  @split_on(owner, (edit arm, is_dissolved) => {
+    if not is_dissolved { return arm.store_in_real(target, expr) }
+    if inner is some(place) {
+      arm.assign(place, expr)
+    } else {
+      arm.out.push(set(arm.places.get(owner).fields[field], arm.value(expr)))
+    }
+
+    arm.for_each_alias(owner, (edit same, alias) => same.copy_field(alias, owner, field))
+  })
+}
+
+fn Rewriter.store_in_real(edit self, target: Expr, expr: Expr) {
+  @hand_over(expr)
+  @out.push(:assign(Expr(target.kind, [@value(target.operands[0])], target.at), @value(expr)))
+}
