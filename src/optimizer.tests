@@ -84,6 +84,29 @@ test "an error in a field that's never read still stops the program" {
   expect allocations(`print(1) var p = new Point { x: 1 / n, y: kept.x } print(2)`, each(0, 1)) == 0
 }
 
+// Returns the new body of a main, on one line.
+fn rewritten(body: Str) -> Text {
+  text = printer.print(optimize(checker.read_program(with_main(body))))
+  words = (text.cut_text("fn main(n: int) \{").1 else panic("there's a main")).words().list()
+  words[..words.size - 1].join(" ")
+}
+
+test "only the variables that are used remain" {
+  expect rewritten(`var p = new Point { x: n, y: 2 } var q = p q.x = 3 print(p.x, p == q)`)
+    == `var q_x = 3 var p_x = q_x print(p_x, true)`
+  expect rewritten(`var p = new Point { x: n, y: 2 } if n > 0 { keep(p) }`)
+    == `var p_x = n var p_y = 2 if n > 0 { var p = new Point { x: p_x, y: p_y } keep(p) }`
+}
+
+test "code with nothing to dissolve is left as it was" {
+  for body in [
+    `var unused = 1 kept = new Point { x: n, y: 2 }`,
+    `var p = n > 0 ? kept : nil print(p != nil and keep(p) == 0)`,
+  ] {
+    expect rewritten(body) == body
+  }
+}
+
 test "random programs keep every rule" {
   set_time_limit(120s)
   for seed in 0..300 { _ = check_rules(samples.program(seed), [seed % 6]) }

@@ -10,6 +10,7 @@ import ./locals { Locals }
 import ./places { Places }
 import ./reads { Reader }
 import ./syntax { Expr, Function, Program, Statement, local, set }
+import ./tidy
 
 type Rewriter {
   places: Places,
@@ -24,7 +25,11 @@ type Rewriter {
 pub fn rewrite(program: Program, function: Function) -> Function {
   var rewriter = Rewriter { places: Places(Locals(program, function.locals)), facts: Facts() }
   rewriter.block(function.body)
-  Function { ..function, locals: rewriter.places.locals.slots, body: rewriter.out }
+
+  // The programmer's own numbers and truths are none of this pass's business.
+  scalars = function.locals.filter((_, slot) => slot.type is not :record(_))
+  body = tidy.tidy(rewriter.out, rewriter.places.counter, Set.of(scalars.keys()))
+  Function { ..function, locals: rewriter.places.locals.slots, body }
 }
 
 fn Rewriter.reader(self) -> Reader { Reader { places: @places, facts: @facts } }

@@ -133,3 +133,32 @@ pub fn Expr.is_harmless(self) -> Bool {
     :number(_) | :truth(_) | :nil | :text(_) | :local(_) | :global(_) | :invert | :choice => false
   })
 }
+
+fn Expr.walk(self, visit: fn(Expr)) {
+  visit(self)
+  for operand in @operands { operand.walk(visit) }
+}
+
+// Calls `visit` on each expression in a block, and on each part of one.
+pub fn for_each_expr(block: [Statement], visit: fn(Expr)) {
+  for statement in block {
+    match statement {
+      :assign(target, value) => {
+        target.walk(visit)
+        value.walk(visit)
+      }
+      :call(expr) | :leave(some(expr), _) => expr.walk(visit)
+      :print(items) => for item in items { item.walk(visit) }
+      :branch(condition, yes, no) => {
+        condition.walk(visit)
+        for_each_expr(yes, visit)
+        for_each_expr(no, visit)
+      }
+      :repeat(condition, body, _) => {
+        condition.walk(visit)
+        for_each_expr(body, visit)
+      }
+      :break_loop | :continue_loop | :leave(none, _) => {}
+    }
+  }
+}

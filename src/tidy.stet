@@ -1,0 +1,111 @@
+// Removes the assignments whose values are never used. The rewriter keeps every id and every copy
+// of a field up to date, and most of them turn out not to be needed.
+import ./syntax { Expr, Statement }
+
+// The variables whose current values may still be used.
+type Live = Set<Text>
+
+data LoopEnds { head: Live, after: Live }
+
+type Tidier {
+  counter: Text,
+  protected: Set<Text>,
+  loops: List<LoopEnds> = [],
+  // what was live at the top of each loop when it was last seen
+  loop_heads: Map<Size, Live> = Map(),
+}
+
+// Assignments to the `protected` variables all stay. `counter` is the one that ids are taken from,
+// which no run lasts long enough to overflow.
+pub fn tidy(body: [Statement], counter: Str, take protected: Set<Text>) -> List<Statement> {
+  var tidier = Tidier { counter, protected }, live: Live = Set()
+  tidier.block(body, edit live)
+}
+
+fn add_reads(edit live: Live, expr: Expr) {
+  if expr.kind is :local(name) { live.add(name) }
+  for operand in expr.operands { add_reads(edit live, operand) }
+}
+
+// This and `statement` work backward: `live` is given for the end, and is left for the start.
+fn Tidier.block(edit self, block: [Statement], edit live: Live) -> List<Statement> {
+  var kept = List<Statement>()
+  for statement in reverse block {
+    if @statement(statement, edit live) is some(needed) { kept.push(needed) }
+  }
+
+  kept.reverse()
+  kept
+}
+
+fn Tidier.statement(edit self, statement: Statement, edit live: Live) -> Statement? {
+  match statement {
+    :assign(target, value) => {
+      if target.kind is :local(name) {
+        is_needed = live.swap_remove(name) or @protected.has(name)
+        if not is_needed and (name == @counter or value.is_harmless()) { return none }
+      } else {
+        add_reads(edit live, target)
+      }
+
+      add_reads(edit live, value)
+    }
+    :call(call) => add_reads(edit live, call)
+    :print(items) => for item in items { add_reads(edit live, item) }
+    :branch(condition, yes, no) => return @branch(condition, yes, no, edit live)
+    :repeat(condition, body, at) => return @repeat(condition, body, at, edit live)
+    :break_loop => live = copy @loops[@loops.size - 1].after
+    :continue_loop => live = copy @loops[@loops.size - 1].head
+    :leave(result, _) => {
+      live.clear()
+      if result is some(value) { add_reads(edit live, value) }
+    }
+  }
+
+  statement
+}
+
+fn Tidier.branch(
+  edit self,
+  condition: Expr,
+  yes: [Statement],
+  no: [Statement],
+  edit live: Live,
+) -> Statement? {
+  var live_in_no = copy live
+  kept_yes = @block(yes, edit live)
+  kept_no = @block(no, edit live_in_no)
+  live.add_all(live_in_no)
+  if kept_yes.is_empty() and kept_no.is_empty() and condition.is_harmless() { return none }
+  add_reads(edit live, condition)
+  if kept_yes.is_empty() and not kept_no.is_empty() {
+    :branch(syntax.negation(condition), kept_no, [])
+  } else {
+    :branch(condition, kept_yes, kept_no)
+  }
+}
+
+// Starting from the last visit's answer keeps nested loops from taking exponential time.
+fn Tidier.repeat(
+  edit self,
+  condition: Expr,
+  body: [Statement],
+  at: Size,
+  edit live: Live,
+) -> Statement {
+  after = copy live
+  add_reads(edit live, condition)
+  if @loop_heads.get(at) is some(earlier) { live.add_all(earlier) }
+  loop {
+    @loops.push(LoopEnds { head: live, after })
+    var live_in_body = copy live
+    kept = @block(body, edit live_in_body)
+    _ = @loops.pop()
+    if live.has_all(live_in_body) {
+      @loop_heads[at] = live
+      return :repeat(condition, kept, at)
+    }
+
+    live.add_all(live_in_body)
+  }
+}
