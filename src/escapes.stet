@@ -3,11 +3,12 @@ part of rewriter
 
 // Builds the record that an expression names, and any that the expression hands over on the way.
 // A `new` is left as it is, since its record is needed at once.
-fn Rewriter.hand_over(edit self, expr: Expr) {
-  if expr.kind is :new(_, _) {
-    for operand in expr.operands { @hand_over(operand) }
+fn Rewriter.hand_over(edit self, expr: Expr, escape: Escape) {
+  if expr.kind is :new(record, _) {
+    @fate(expr.at).escapes.add(escape)
+    for operand in expr.operands { @hand_over(operand, along_with(record, escape)) }
   } else if @places.of(expr) is some(place) {
-    @build(place)
+    @build(place, escape)
   } else {
     @build_within(expr)
   }
@@ -15,24 +16,38 @@ fn Rewriter.hand_over(edit self, expr: Expr) {
 
 // Builds the records that an expression hands over, but not the one that it names.
 fn Rewriter.build_within(edit self, expr: Expr) {
-  for operand in expr.operands {
-    if expr.kind is :call(_) or (expr.kind is :new(_, _) and @is_too_large(operand)) {
-      @hand_over(operand)
+  for i, operand in expr.operands {
+    route: Route? = match expr.kind {
+      :call(function) => :passed(function)
+      :new(_, fields) => @link(fields[i], operand)
+      else => none
+    }
+
+    if route is some(way) {
+      @hand_over(operand, Escape { route: way, at: expr.at })
     } else {
       @build_within(operand)
     }
   }
 }
 
-fn Rewriter.is_too_large(self, expr: Expr) -> Bool {
-  @places.locals.type_of(expr) is :record(record)
-    and not places.is_small(@places.locals.program, record)
+// Returns the route by which a value escapes, if it can't stay dissolved in any record's field.
+fn Rewriter.link(self, field: Str, value: Expr) -> Route? {
+  :record(record) = @places.locals.type_of(value) else return none
+  if places.is_small(@places.locals.program, record) { none } else { :link(field, record) }
 }
 
-fn Rewriter.build(edit self, target: PlaceId) {
+fn along_with(record: Str, escape: Escape) -> Escape {
+  if escape.inside is none { Escape { ..escape, inside: record } } else { escape }
+}
+
+fn Rewriter.fate(edit self, site: Size) -> edit Fate { @fates.get_or_insert(site, Fate {}) }
+
+fn Rewriter.build(edit self, target: PlaceId, escape: Escape) {
   place = copy @places.get(target)
+  for site in @facts.sites(target) { @fate(site).escapes.add(escape) }
   @split_on(target, (edit arm, is_dissolved) => if is_dissolved {
-    for _, inner in place.inner { arm.build(inner) }
+    for _, inner in place.inner { arm.build(inner, along_with(place.record, escape)) }
     values = place.fields.map((_, variable) => local(variable))
     arm.out.push(set(place.variable, Expr(:new(place.record, place.fields.keys()), values)))
     arm.for_each_alias(target, (edit same, alias) => same.assign_real(alias, local(place.variable)))

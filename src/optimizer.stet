@@ -1,14 +1,18 @@
 // Puts the passes together.
+import ./fates { Fates }
 import ./hoist
 import ./rewriter
 import ./syntax { Function, Program }
 
+pub data Optimized { program: Program, fates: Fates }
+
 // The program must have been checked.
-pub fn optimize(program: Program) -> Program {
-  var optimized = copy program
+pub fn optimize(program: Program) -> Optimized {
+  var optimized = Optimized { program, fates: Map() }
   for name, function in program.functions {
     if not makes_records(function) { continue }
-    optimized.functions[name] = rewriter.rewrite(program, hoist.hoist(program, function))
+    hoisted = hoist.hoist(program, function)
+    optimized.program.functions[name] = rewriter.rewrite(program, hoisted, edit optimized.fates)
   }
 
   optimized

@@ -7,9 +7,13 @@ import ./samples
 fn check_rules(source: Str, arguments: [Int]) -> Int {
   program = checker.read_program(source)
   before = model.observe(program, arguments)
-  after = model.observe(checker.read_program(printer.print(optimize(program))), arguments)
+  optimized = optimize(program)
+  after = model.observe(checker.read_program(printer.print(optimized.program)), arguments)
   expect after.lines == before.lines and after.fault == before.fault
   expect after.allocated <= before.allocated
+
+  // No record escaped whose `new` is explained as never built, or as never reached.
+  for site in before.escaped { expect not optimized.fates[site].escapes.is_empty() }
 
   // A statement's records are built just before it, so one that stops partway may have built extra.
   if before.fault is none { expect after.allocated == before.escaped.size }
@@ -86,7 +90,7 @@ test "an error in a field that's never read still stops the program" {
 
 // Returns the new body of a main, on one line.
 fn rewritten(body: Str) -> Text {
-  text = printer.print(optimize(checker.read_program(with_main(body))))
+  text = printer.print(optimize(checker.read_program(with_main(body))).program)
   words = (text.cut_text("fn main(n: int) \{").1 else panic("there's a main")).words().list()
   words[..words.size - 1].join(" ")
 }

@@ -6,6 +6,7 @@
 part escapes, flow
 
 import ./facts { Facts, PlaceId }
+import ./fates { Escape, Fate, Fates, Route }
 import ./locals { Locals }
 import ./places { Places }
 import ./reads { Reader }
@@ -15,16 +16,18 @@ import ./tidy
 type Rewriter {
   places: Places,
   facts: Facts,
+  fates: Fates = Map(),
   is_reachable: Bool = true,
   out: List<Statement> = [],
   loops: List<LoopExits> = [],
   loop_heads: Map<Size, Facts> = Map(),  // what held at the top of each loop when it was last seen
 }
 
-// The function must have been hoisted.
-pub fn rewrite(program: Program, function: Function) -> Function {
+// The function must have been hoisted. This adds the fate of each `new` in it to `found`.
+pub fn rewrite(program: Program, function: Function, edit found: Fates) -> Function {
   var rewriter = Rewriter { places: Places(Locals(program, function.locals)), facts: Facts() }
   rewriter.block(function.body)
+  for site, fate in rewriter.fates { found[site] = fate }
 
   // The programmer's own numbers and truths are none of this pass's business.
   scalars = function.locals.filter((_, slot) => slot.type is not :record(_))
@@ -53,7 +56,12 @@ fn Rewriter.statement(edit self, statement: Statement) {
       @build_within(expr)
       @assign(place, expr)
     } else {
-      @hand_over(expr)
+      if target.kind is :global(name) {
+        @hand_over(expr, Escape { route: :global(name), at: target.at })
+      } else {
+        @build_within(expr)
+      }
+
       @out.push(:assign(target, @value(expr)))
     }
     :call(call) => {
@@ -71,7 +79,7 @@ fn Rewriter.statement(edit self, statement: Statement) {
     :repeat(condition, body, at) => @repeat(condition, body, at)
     :break_loop | :continue_loop => @jump(statement)
     :leave(result, at) => {
-      if result is some(expr) { @hand_over(expr) }
+      if result is some(expr) { @hand_over(expr, Escape { route: :returned, at }) }
       @out.push(:leave(result.map(expr => @value(expr)), at))
       @is_reachable = false
     }
@@ -125,6 +133,7 @@ fn Rewriter.create(edit self, target: PlaceId, fields: [Text], new: Expr) {
   @out.push(set(counter, Expr(:binary(:plus), [local(counter), Expr(:number(1))])))
   @out.push(set(place.id, local(counter)))
   @facts.create(target, new.at)
+  @fate(new.at).is_dissolved = true
 }
 
 // Makes the target name what the source names. `real` is the source's real value, which is needed
@@ -152,12 +161,13 @@ fn Rewriter.copy_field(edit self, target: PlaceId, source: PlaceId, field: Str) 
 // Rewrites `target = expr`, where the target is a field.
 fn Rewriter.store(edit self, target: Expr, field: Str, expr: Expr) {
   @build_within(target)
-  owner = @places.of(target.operands[0]) else return @store_in_real(target, expr)
+  escape = Escape { route: @link(field, expr) else :field(field), at: target.at }
+  owner = @places.of(target.operands[0]) else return @store_in_real(target, expr, escape)
   inner = @places.of(target)
-  if inner is none { @hand_over(expr) } else { @build_within(expr) }
+  if inner is none { @hand_over(expr, escape) } else { @build_within(expr) }
 
   @split_on(owner, (edit arm, is_dissolved) => {
-    if not is_dissolved { return arm.store_in_real(target, expr) }
+    if not is_dissolved { return arm.store_in_real(target, expr, escape) }
     if inner is some(place) {
       arm.assign(place, expr)
     } else {
@@ -168,7 +178,7 @@ fn Rewriter.store(edit self, target: Expr, field: Str, expr: Expr) {
   })
 }
 
-fn Rewriter.store_in_real(edit self, target: Expr, expr: Expr) {
-  @hand_over(expr)
+fn Rewriter.store_in_real(edit self, target: Expr, expr: Expr, escape: Escape) {
+  @hand_over(expr, escape)
   @out.push(:assign(Expr(target.kind, [@value(target.operands[0])], target.at), @value(expr)))
 }

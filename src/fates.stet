@@ -1,0 +1,66 @@
+// Where the records of each `new` can end up, and the words that explain it. A `new` is known by
+// its position in the source.
+import scan
+import ./syntax { Program }
+
+pub type Route =
+  | passed(function: Text)
+  | returned
+  | global(Text)
+  | field(Text)                      // of a record that has been built
+  | link(field: Text, record: Text)  // whose record isn't small
+
+pub data Escape {
+  route: Route,
+  at: Size,
+  inside: Text? = none,  // the type of the record that escapes, if this one only goes along with it
+}
+
+pub data Fate { is_dissolved: Bool = false, escapes: Set<Escape> = Set() }
+
+// A `new` that's left out can never run.
+pub type Fates = Map<Size, Fate>
+
+// Returns lines that say what becomes of each `new` in the program that was read from `source`.
+pub fn explain(source: Str, program: Program, fates: Fates) -> List<Text> {
+  var sites = List<(Size, Text)>()
+  for _, function in program.functions {
+    syntax.for_each_expr(function.body, expr => {
+      if expr.kind is :new(record, _) { sites.push((expr.at, record)) }
+    })
+  }
+
+  if sites.is_empty() { return ["The program makes no records."] }
+  index = scan.LineIndex(source)
+  var lines: List<Text> = ["Records, by their line and column in the original"]
+  for (at, record) in sites.sorted() {
+    position = index.position(at)
+    lines.push("  {position.line}:{position.column} new {record}: {summary(fates.get(at))}")
+    fate = fates.get(at) else continue
+    reasons = fate.escapes.keys().sorted_by(escape => escape.at).map(escape => escape.reason(index))
+    for reason in Set.of(reasons) { lines.push("      {reason}") }
+  }
+
+  lines
+}
+
+fn summary(found: read Fate?) -> Str {
+  fate = found else return "never reached"
+  if not fate.is_dissolved { return "built at once, since it's" }
+  if fate.escapes.is_empty() { "never built" } else { "built only if it's" }
+}
+
+fn Escape.reason(self, index: scan.LineIndex) -> Text {
+  how: Text = match @route {
+    :passed(function) => "passed to `{function}`"
+    :returned => "returned"
+    :global(name) => "stored in the global `{name}`"
+    :field(name) => "stored in the field `{name}` of a built record"
+    :link(field, _) => "stored in the field `{field}`"
+  }
+
+  var reason = "{how} on line {index.line_at(@at)}"
+  if @inside is some(record) { reason = "part of the {record} that's {reason}" }
+  if @route is :link(_, record) { reason.add(" ({record} is linked, or too large to nest)") }
+  reason
+}
