@@ -1,20 +1,28 @@
 // The command line. It exits with 1 if the program that it runs stops with an error, with 2 if the
-// command line or the program can't be read, and with 3 if output was lost.
+// command line or the program can't be read, with 3 if output was lost, and with 4 if the rewrite
+// failed one of its checks.
 import cli
 import io
 import scan
 import system
 import ./checker
+import ./comparison { Run }
+import ./fates
 import ./machine
+import ./optimizer
+import ./printer
 import ./syntax { Program }
 
 // Replaces short-lived records with plain variables.
 type Command =
+  | rewrite(file: cli.FileOrDash)  // print the new program, and explain its records
+  // do that, then run both and count allocations
+  | compare(file: cli.FileOrDash, numbers: List<Int>)
   | run(file: cli.FileOrDash, numbers: List<Int>)  // run a program as it's written
 
 Command is cli.Cli
 
-type Failure = stopped(Text) | bad_input(Text)
+type Failure = stopped(Text) | bad_input(Text) | bad_rewrite(Text)
 
 // A program, and the name and text of the file that it came from.
 data Source { name: Text, text: Text, program: Program }
@@ -53,8 +61,40 @@ fn run(source: Source, numbers: [Int]) {
   })
 }
 
+// Prints lines as comments, so that all of the output is still a program.
+fn print_comments(lines: [Text]) {
+  io.write_stdout("\n" + lines.map(line => "// {line}\n").join(""))
+}
+
+// Prints the new program and its explanation. Returns that program as it's read from the printed
+// text.
+fn rewrite(source: Source) -> Program {
+  optimized = optimizer.optimize(source.program)
+  text = printer.print(optimized.program)
+  program = checker.read_program(text) catch e {
+    fail Failure.bad_rewrite("the new program can't be read back: {e.message}")
+  }
+
+  io.write_stdout(text)
+  print_comments(fates.explain(source.text, source.program, optimized.fates))
+  program
+}
+
+fn compare(source: Source, numbers: [Int]) {
+  check_arguments(source.program, numbers)
+  after = Run.of(rewrite(source), numbers)
+  before = Run.of(source.program, numbers)
+  counts = comparison.compare(source.program.records.keys(), before, after) catch difference {
+    fail Failure.bad_rewrite("this is a bug: {difference.message}")
+  }
+
+  print_comments(counts)
+}
+
 fn obey(command: Command) {
   match command {
+    :rewrite(file) => _ = rewrite(load(file))
+    :compare(file, numbers) => compare(load(file), numbers)
     :run(file, numbers) => run(load(file), numbers)
   }
 }
@@ -69,6 +109,7 @@ fn main() -> u8 {
     return match e {
       Failure(:stopped(message)) => report(1, message)
       Failure(:bad_input(message)) => report(2, message)
+      Failure(:bad_rewrite(message)) => report(4, message)
       io.Error(reason) => report(3, "the output is incomplete: {reason}")
     }
   }

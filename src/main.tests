@@ -3,8 +3,38 @@ import server/scenarios { CommandResult, run_command }
 
 const divide = "fn main(n: int) \{\n  print(n)\n  print(6 / n)\n}\n"
 
+const rare = `
+  record Point { x: int }
+  global kept: Point
+  fn main(n: int) {
+    var p = new Point { x: n }
+    if n > 9 { kept = p }
+    print(n)
+  }
+  `
+
+const rare_rewritten = `
+  record Point { x: int }
+
+  global kept: Point
+
+  fn main(n: int) {
+    var p_x = n
+    if n > 9 {
+      var p = new Point { x: p_x }
+      kept = p
+    }
+    print(n)
+  }
+
+  // Records, by their line and column in the original
+  //   4:11 new Point: built only if it's
+  //       stored in the global `kept` on line 5
+
+  `
+
 fn with_tool(scene: fn()) {
-  scenarios.run(main, autostart: false, files: [("divide", divide)], scene)
+  scenarios.run(main, autostart: false, files: [("divide", divide), ("rare", rare)], scene)
 }
 
 fn refused(message: Str) -> CommandResult {
@@ -19,6 +49,28 @@ test "run prints what the program prints, and where it stopped" with scenarios {
       stdout: "0\n",
       stderr: "dissolve: divide:3:11: division by zero\n",
     }
+  })
+}
+
+test "rewrite prints the new program and its explanation, which can be run" with scenarios {
+  with_tool(() => {
+    expect run_command("rewrite rare") == CommandResult { stdout: rare_rewritten }
+    expect run_command("run - 10", input: rare_rewritten) == CommandResult { stdout: "10\n" }
+  })
+}
+
+test "compare adds the counts of both programs" with scenarios {
+  counts = """
+
+    // Allocations  before   after
+    //   Point           1       0
+    //   in all          1       0
+    // Both programs gave the same output (1 line).
+
+    """
+  with_tool(() => {
+    expect run_command("compare rare 3") == CommandResult { stdout: rare_rewritten + counts }
+    expect run_command("compare rare") == refused("main(n) takes 1 number, but got 0")
   })
 }
 
