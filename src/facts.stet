@@ -15,16 +15,20 @@ data Entry {
   links: Map<PlaceId, Link>,  // A place that's left out is never the same.
 }
 
-// A place with no entry isn't dissolved.
-pub type Facts { entries: Map<PlaceId, Entry> }
+pub type Facts {
+  entries: Map<PlaceId, Entry>,  // A place with no entry isn't dissolved.
+  hollow: Set<PlaceId>,          // the places that hold nil whenever they aren't dissolved
+}
 
-pub fn Facts.new() -> Facts { Facts { entries: Map() } }
+pub fn Facts.new() -> Facts { Facts { entries: Map(), hollow: Set() } }
 
 pub fn Facts.may_be_dissolved(self, place: PlaceId) -> Bool { @entries.has(place) }
 
 pub fn Facts.is_dissolved(self, place: PlaceId) -> Bool {
   @entries.get(place) is some(entry) and entry.is_certain
 }
+
+pub fn Facts.is_hollow(self, place: PlaceId) -> Bool { @hollow.has(place) }
 
 pub fn Facts.link(self, first: PlaceId, second: PlaceId) -> Link {
   if first == second { return :always }
@@ -45,14 +49,23 @@ pub fn Facts.sites(self, place: PlaceId) -> List<Size> {
 
 // The place's id becomes 0.
 pub fn Facts.clear(edit self, place: PlaceId) {
+  @hollow.swap_remove(place)
   entry = @entries.swap_remove(place) else return
   for other, _ in entry.links { @entries[other].links.swap_remove(place) }
+}
+
+// The place holds nil. It mustn't be a field, since building its record would leave this fact
+// stale.
+pub fn Facts.set_nil(edit self, place: PlaceId) {
+  @clear(place)
+  @hollow.add(place)
 }
 
 // The place gets an id that no other has.
 pub fn Facts.create(edit self, place: PlaceId, site: Size) {
   @clear(place)
   @entries[place] = Entry { is_certain: true, sites: Set.of([site]), links: Map() }
+  @hollow.add(place)
 }
 
 // The target gets the source's id.
@@ -64,6 +77,7 @@ pub fn Facts.share(edit self, target: PlaceId, source: PlaceId) {
   entry.links[source] = :always
   for other, link in entry.links { @entries[other].links[target] = link }
   @entries[target] = entry
+  if @hollow.has(source) { @hollow.add(target) }
 }
 
 // The place's id has been tested.
@@ -71,7 +85,12 @@ pub fn Facts.assume(edit self, place: PlaceId, is_dissolved: Bool) {
   if not @entries.has(place) { return }
   twins = @aliases(place).filter(other => @link(place, other) is :always)
   for each in twins + [place] {
-    if is_dissolved { @entries[each].is_certain = true } else { @clear(each) }
+    if is_dissolved {
+      @entries[each].is_certain = true
+      @hollow.add(each)
+    } else {
+      @clear(each)
+    }
   }
 }
 
@@ -83,7 +102,7 @@ pub fn Facts.merged(self, other: Facts) -> Facts {
     if not entries.has(place) { entries[place] = merged_entry(self, other, place) }
   }
 
-  Facts { entries }
+  Facts { entries, hollow: @hollow.intersection(other.hollow) }
 }
 
 fn merged_entry(first: Facts, second: Facts, place: PlaceId) -> Entry {

@@ -52,6 +52,11 @@ fn Rewriter.assume(edit self, place: PlaceId, is_dissolved: Bool) {
   for each in @places.tree(place) { @facts.assume(each, false) }
 }
 
+fn Rewriter.learn(edit self, condition: Expr, holds: Bool) {
+  revealed = @reader().revealed_by(condition, holds)
+  for place in revealed { @facts.assume(place, true) }
+}
+
 // Adds code that runs for each other place that names a dissolved place's record.
 fn Rewriter.for_each_alias(edit self, place: PlaceId, write: fn(edit Rewriter, PlaceId)) {
   for alias in @facts.aliases(place) {
@@ -78,6 +83,7 @@ fn Rewriter.repeat(edit self, condition: Expr, body: [Statement], at: Size) {
     prelude = @captured((edit top) => top.build_within(condition))
     test = @value(condition)
     @loops.push(LoopExits { breaks: if test.kind is :truth(true) { none } else { @facts } })
+    @learn(condition, true)
     rewritten = @captured((edit inside) => inside.block(body))
     exits = @loops.pop() else panic("the loop was just pushed")
     again = meet(@suspend(), exits.continues)

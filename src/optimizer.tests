@@ -102,6 +102,20 @@ test "only the variables that are used remain" {
     == `var p_x = n var p_y = 2 if n > 0 { var p = new Point { x: p_x, y: p_y } keep(p) }`
 }
 
+test "a variable that's nil or dissolved needs just one test" {
+  body = `
+    var best: Point = nil
+    while n > 0 {
+      if best == nil or best.x > n { best = new Point { x: n, y: 0 } }
+      n = n - 1
+    }
+    if best != nil { print(best.x) }
+    `
+  expect rewritten(body).contains("if best_id == 0 or best_x > n")
+  expect rewritten(body).ends_with(`if best_id != 0 { print(best_x) }`)
+  expect allocations(body, each(0, 3)) == 0
+}
+
 test "code with nothing to dissolve is left as it was" {
   for body in [
     `var unused = 1 kept = new Point { x: n, y: 2 }`,

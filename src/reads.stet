@@ -3,7 +3,12 @@ import ./facts { Facts, PlaceId }
 import ./places { Places }
 import ./syntax { Expr, local, negation }
 
-pub data Reader { places: read Places, facts: read Facts }
+pub data Reader {
+  places: read Places,
+  facts: read Facts,
+  // places that an earlier part of the expression showed are dissolved
+  revealed: List<PlaceId> = [],
+}
 
 // An expression that names a dissolved record becomes nil, and a `new` stays as it is. So the
 // caller has to build any record that the expression hands over first.
@@ -13,20 +18,59 @@ pub fn Reader.value(self, expr: Expr) -> Expr {
     return negation(@identity(expr.operands[0], expr.operands[1]))
   }
 
-  plain = Expr(expr.kind, expr.operands.map(operand => @value(operand)), expr.at)
+  plain = Expr(expr.kind, List.filled_by(expr.operands.size, i => @operand(expr, i)), expr.at)
   :field(name) = expr.kind else return plain
   owner = @dissolved_place(expr.operands[0]) else return plain
   variable = local(@places.get(owner).fields[name])
-  if @facts.is_dissolved(owner) {
+  if @knows_dissolved(owner) {
     variable
   } else {
     Expr(:choice, [@is_dissolved(owner), variable, plain])
   }
 }
 
+fn Reader.operand(self, expr: Expr, index: Int) -> Expr {
+  // What the first operand has to be for this one to be evaluated.
+  needs = match (expr.kind, index) {
+    (:binary(:both) | :choice, 1) => true
+    (:binary(:either), 1) | (:choice, 2) => false
+    else => return @value(expr.operands[index])
+  }
+
+  revealed = @revealed + @revealed_by(expr.operands[0], needs)
+  Reader { ..self, revealed }.value(expr.operands[index])
+}
+
+// Returns places that must be dissolved if a condition has this outcome: they could only have been
+// nil otherwise, and it shows that they aren't.
+pub fn Reader.revealed_by(self, condition: Expr, holds: Bool) -> List<PlaceId> {
+  match (condition.kind, holds) {
+    (:invert, _) => @revealed_by(condition.operands[0], not holds)
+    (:binary(:both), true) | (:binary(:either), false) => {
+      condition.operands.flat_map(operand => @revealed_by(operand, holds))
+    }
+    (:binary(:unequal), true) | (:binary(:equal), false) => {
+      if not condition.operands.any(side => side.kind is :nil) { return [] }
+      condition.operands
+        .filter_map(side => @dissolved_place(side))
+        .filter(place => @facts.is_hollow(place))
+    }
+    else => []
+  }
+}
+
+fn Reader.knows_dissolved(self, place: PlaceId) -> Bool {
+  @facts.is_dissolved(place) or @revealed.has(place)
+}
+
+// Says whether an expression never gives a real record.
+pub fn Reader.is_hollow(self, expr: Expr) -> Bool {
+  expr.kind is :nil or (@places.of(expr) is some(place) and @facts.is_hollow(place))
+}
+
 // Returns a test of whether the place is dissolved, which is a literal if the facts decide it.
 pub fn Reader.is_dissolved(self, place: PlaceId) -> Expr {
-  if @facts.is_dissolved(place) { return truth(true) }
+  if @knows_dissolved(place) { return truth(true) }
   if not @facts.may_be_dissolved(place) { return truth(false) }
   Expr(:binary(:unequal), [local(@places.get(place).id), Expr(:number(0))])
 }
@@ -55,9 +99,9 @@ fn Reader.identity(self, left: Expr, right: Expr) -> Expr {
     else => return same_value
   }
 
-  // Only another name for a dissolved record has its id.
-  if places.any(place => @facts.is_dissolved(place)) and same_value.is_harmless() { return same_id }
-  conjunction(same_value, same_id)
+  ids_decide =
+    places.any(place => @knows_dissolved(place)) or (@is_hollow(left) and @is_hollow(right))
+  if ids_decide and same_value.is_harmless() { same_id } else { conjunction(same_value, same_id) }
 }
 
 fn truth(truth: Bool) -> Expr { Expr(:truth(truth)) }

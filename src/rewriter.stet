@@ -54,7 +54,9 @@ fn Rewriter.statement(edit self, statement: Statement) {
       @store(target, name, expr)
     } else if @places.of(target) is some(place) {
       @build_within(expr)
+      is_hollow = @reader().is_hollow(expr)
       @assign(place, expr)
+      if is_hollow and not @facts.may_be_dissolved(place) { @facts.set_nil(place) }
     } else {
       if target.kind is :global(name) {
         @hand_over(expr, Escape { route: :global(name), at: target.at })
@@ -74,7 +76,10 @@ fn Rewriter.statement(edit self, statement: Statement) {
     }
     :branch(condition, yes, no) => {
       @build_within(condition)
-      @split(@value(condition), (edit arm, holds) => arm.block(if holds { yes } else { no }))
+      @split(@value(condition), (edit arm, holds) => {
+        arm.learn(condition, holds)
+        arm.block(if holds { yes } else { no })
+      })
     }
     :repeat(condition, body, at) => @repeat(condition, body, at)
     :break_loop | :continue_loop => @jump(statement)
