@@ -27,6 +27,10 @@ fn block(edit locals: Locals, statements: [Statement]) -> List<Statement> {
 // This and the functions below add to `out` whatever has to run before the thing that they return.
 fn statement(edit locals: Locals, original: Statement, edit out: List<Statement>) -> Statement {
   match original {
+    :assign(target, expr) if target.kind is :local(name) and chooses_record(locals, expr) => {
+      [condition, yes, no] = expr.operands else panic("a choice has three operands")
+      statement(edit locals, :branch(condition, [set(name, yes)], [set(name, no)]), edit out)
+    }
     :assign(target, expr) => {
       owner_count = target.operands.size
       parts = operands(edit locals, target.operands + [expr], edit out, named: owner_count)
@@ -45,6 +49,10 @@ fn statement(edit locals: Locals, original: Statement, edit out: List<Statement>
     :leave(some(expr), at) => :leave(value(edit locals, expr, edit out), at)
     :leave(none, _) | :break_loop | :continue_loop => original
   }
+}
+
+fn chooses_record(locals: Locals, expr: Expr) -> Bool {
+  expr.kind is :choice and locals.is_record(expr)
 }
 
 // An expression, and what has to run before it.
@@ -81,7 +89,7 @@ fn value(edit locals: Locals, expr: Expr, edit out: List<Statement>) -> Expr {
       condition = value(edit locals, expr.operands[0], edit out)
       yes = apart(edit locals, expr.operands[1])
       no = apart(edit locals, expr.operands[2])
-      if not (locals.is_record(expr) or yes.needs_branch(locals) or no.needs_branch(locals)) {
+      if not (chooses_record(locals, expr) or yes.needs_branch(locals) or no.needs_branch(locals)) {
         return Expr(:choice, [condition, yes.value, no.value], expr.at)
       }
 

@@ -33,6 +33,11 @@ test "a call that may be skipped gets a branch, even in a loop's condition" {
     == `while true { var test = g == nil if not test { test = f(g) } if not test { break } }`
 }
 
+test "a choice of records is made straight into its variable" {
+  expect hoisted_main(`var p = g p = p == nil ? new P { x: 1 } : p`)
+    == `var p = g if p == nil { p = new P { x: 1 } } else { p = p }`
+}
+
 test "random programs behave as they did" {
   for seed in 0..200 {
     source = samples.program(seed)

@@ -116,6 +116,11 @@ test "a variable that's nil or dissolved needs just one test" {
   expect allocations(body, each(0, 3)) == 0
 }
 
+test "only a record whose id is tested is counted" {
+  body = `var p = new Point { x: 1, y: 2 } var q = new Point { x: 3, y: 4 } if n > 0 { keep(p) } print(p.x, q.x)`
+  expect rewritten(body).count("serial = serial + 1") == 1
+}
+
 test "code with nothing to dissolve is left as it was" {
   for body in [
     `var unused = 1 kept = new Point { x: n, y: 2 }`,

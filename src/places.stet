@@ -26,7 +26,7 @@ pub type Places {
 
 pub fn Places.new(take locals: Locals) -> Places {
   original = copy locals.slots
-  counter = locals.add("last_id", :int)
+  counter = locals.add("serial", :int)
   var places = Places { locals, counter, all: [], roots: Map(), spares: Map() }
   for name, slot in original {
     if slot.type is :record(record) { places.roots[name] = places.add(name, name, record) }

@@ -43,7 +43,13 @@ fn Tidier.statement(edit self, statement: Statement, edit live: Live) -> Stateme
     :assign(target, value) => {
       if target.kind is :local(name) {
         is_needed = live.swap_remove(name) or @protected.has(name)
-        if not is_needed and (name == @counter or value.is_harmless()) { return none }
+
+        // Each id is read straight after it's counted, so a count that isn't read can be skipped.
+        if name == @counter {
+          return if is_needed { statement } else { none }
+        }
+
+        if not is_needed and value.is_harmless() { return none }
       } else {
         add_reads(edit live, target)
       }
