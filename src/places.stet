@@ -2,7 +2,7 @@
 // `line.start`. Each has variables of its own that stand in for a record that hasn't been built.
 import ./facts { PlaceId }
 import ./locals { Locals }
-import ./syntax { Expr, Program }
+import ./syntax { Expr, Program, Statement }
 
 // Without a limit, records that each hold two of the next would need exponentially many variables.
 pub const max_inner_fields = 32
@@ -73,6 +73,13 @@ pub fn Places.of(self, expr: Expr) -> PlaceId? {
     :field(name) => @all[try @of(expr.operands[0])].inner.get(name)
     else => none
   }
+}
+
+// Calls `visit` for each mention in a block of a variable that holds a record.
+pub fn Places.for_each_variable(self, block: [Statement], visit: fn(PlaceId)) {
+  syntax.for_each_expr(block, expr => {
+    if expr.kind is :local(name) and @roots.get(name) is some(place) { visit(place) }
+  })
 }
 
 // Returns a place and all the places inside it.

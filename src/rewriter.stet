@@ -16,6 +16,7 @@ import ./tidy
 type Rewriter {
   places: Places,
   facts: Facts,
+  mentions: Map<PlaceId, Int>,  // how often the function names each variable that holds a record
   fates: Fates = Map(),
   is_reachable: Bool = true,
   out: List<Statement> = [],
@@ -25,7 +26,10 @@ type Rewriter {
 
 // The function must have been hoisted. This adds the fate of each `new` in it to `found`.
 pub fn rewrite(program: Program, function: Function, edit found: Fates) -> Function {
-  var rewriter = Rewriter { places: Places(Locals(program, function.locals)), facts: Facts() }
+  places = Places(Locals(program, function.locals))
+  var mentions = Map<PlaceId, Int>()
+  places.for_each_variable(function.body, place => mentions.increment(place))
+  var rewriter = Rewriter { places, facts: Facts(), mentions }
   rewriter.block(function.body)
   for site, fate in rewriter.fates { found[site] = fate }
 
@@ -40,10 +44,25 @@ fn Rewriter.reader(self) -> Reader { Reader { places: @places, facts: @facts } }
 fn Rewriter.value(self, expr: Expr) -> Expr { @reader().value(expr) }
 
 fn Rewriter.block(edit self, block: [Statement]) {
-  for statement in block {
+  var seen = Map<PlaceId, Int>()
+  for i, statement in block {
     if not @is_reachable { return }
     @statement(statement)
+
+    // Once a block has had every mention of a variable, including its declaration, nothing can read
+    // its value. Forgetting it keeps the facts small.
+    var finished = List<PlaceId>()
+    @places.for_each_variable(block[i..=i], place => {
+      seen.increment(place)
+      if seen[place] == @mentions[place] { finished.push(place) }
+    })
+
+    for place in finished { @forget(place) }
   }
+}
+
+fn Rewriter.forget(edit self, root: PlaceId) {
+  for place in @places.tree(root) { @facts.clear(place) }
 }
 
 // A statement's records are built before any of it runs. The program can't tell, since the original
@@ -103,7 +122,7 @@ fn Rewriter.assign(edit self, target: PlaceId, expr: Expr) {
     spare = @places.spare(record)
     @create(spare, fields, expr)
     @share(target, spare)
-    for place in @places.tree(spare) { @facts.clear(place) }
+    @forget(spare)
   } else if @places.of(expr) is some(source) {
     @share(target, source, @value(expr))
   } else {
@@ -175,12 +194,25 @@ fn Rewriter.store(edit self, target: Expr, field: Str, expr: Expr) {
     if not is_dissolved { return arm.store_in_real(target, expr, escape) }
     if inner is some(place) {
       arm.assign(place, expr)
+      arm.for_each_alias(owner, (edit same, alias) => same.copy_field(alias, owner, field))
     } else {
-      arm.out.push(set(arm.places.get(owner).fields[field], arm.value(expr)))
+      arm.store_plain(owner, field, expr)
     }
-
-    arm.for_each_alias(owner, (edit same, alias) => same.copy_field(alias, owner, field))
   })
+}
+
+// Sets a field that isn't a place. That changes no facts, so it skips the cost of `for_each_alias`.
+fn Rewriter.store_plain(edit self, owner: PlaceId, field: Str, expr: Expr) {
+  @out.push(set(@places.get(owner).fields[field], @value(expr)))
+  for alias in @facts.aliases(owner) {
+    is_same = @reader().have_same_id(alias, owner)
+    update = @captured((edit same) => same.copy_field(alias, owner, field))
+    if is_same.kind is :truth(true) {
+      @out.append(update)
+    } else {
+      @out.push(:branch(is_same, update, []))
+    }
+  }
 }
 
 fn Rewriter.store_in_real(edit self, target: Expr, expr: Expr, escape: Escape) {

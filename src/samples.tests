@@ -63,7 +63,8 @@ type Maker {
   rng: random.Rng,
   escape_percent: Int,  // how often a record is handed over, where one could be
   nil_percent: Int,
-  shapes: List<Shape>,  // the ones that statements are about
+  shapes: List<Shape>,              // the ones that statements are about
+  inner: List<(Shape, Text)> = [],  // the variables of the blocks that are open
   loop_count: Int = 0,
 }
 
@@ -98,9 +99,29 @@ fn Maker.one_of(edit self, words: [Str]) -> Text { words[@rng.below(words.size)]
 
 fn Maker.shape(edit self) -> Shape { @shapes[@rng.below(@shapes.size)] }
 
+fn Maker.variable(edit self, shape: Shape) -> Text {
+  own = @inner.filter(each => each.0 == shape).map(each => each.1)
+  if not own.is_empty() and @percent(50) {
+    own[@rng.below(own.size)]
+  } else {
+    @one_of(shape.variables)
+  }
+}
+
 fn Maker.block(edit self, depth: Int, in_loop: Bool) -> Text {
   var text = "\{\n"
+
+  // A block's own variable has the same name as those of the blocks beside it.
+  shape = @shape()
+  own = "{shape.name}{depth}"
+  has_own = @percent(40)
+  if has_own {
+    text.add("var {own} = {@record(shape, 2)}\n")
+    @inner.push((shape, own))
+  }
+
   for _ in 0..@rng.between(1, 4) { text.add(@statement(depth - 1, in_loop)) }
+  if has_own { _ = @inner.pop() }
   if in_loop and @percent(15) { text.add(@one_of(["break\n", "continue\n"])) }
   if @percent(2) { text.add("return {@record(:point, 1)}\n") }
   text + "}"
@@ -118,7 +139,7 @@ fn Maker.statement(edit self, depth: Int, in_loop: Bool) -> Text {
   }
 
   match @rng.below(if depth > 0 { 14 } else { 9 }) {
-    0..=2 => "{@one_of(shape.variables)} = {@record(shape, 2)}\n"
+    0..=2 => "{@variable(shape)} = {@record(shape, 2)}\n"
     3 | 4 => "{@record(:point, 1)}.{@one_of(["x", "y"])} = {@number(2)}\n"
     5 | 6 => match shape {
       :point => "maybe = {if @percent(25) { "nil" } else { @record(:point, 1) }}\n"
@@ -185,7 +206,7 @@ fn Maker.record(edit self, shape: Shape, depth: Int) -> Text {
   }
 
   match @rng.below(if depth > 0 { 10 } else { 1 }) {
-    0..=3 => @one_of(shape.variables)
+    0..=3 => @variable(shape)
     4..=6 => @construction(shape, depth - 1)
     7 => "({@truth(0)} ? {@record(shape, depth - 1)} : {@record(shape, depth - 1)})"
     else => if shape is :box or @shapes.size == 1 {
