@@ -88,6 +88,12 @@ test "an error in a field that's never read still stops the program" {
   expect allocations(`print(1) var p = new Point { x: 1 / n, y: kept.x } print(2)`, each(0, 1)) == 0
 }
 
+test "a parameter that's only named inside a loop keeps its record from one turn to the next" {
+  walk =
+    `fn walk(p: Point, n: int) { while n > 0 { n = n - 1 p = new Point { x: p.x + 1, y: 0 } } }`
+  expect check_rules(walk + with_main(`walk(new Point { x: 0, y: 0 }, n)`), [3]) == 1
+}
+
 // Returns the new body of a main, on one line.
 fn rewritten(body: Str) -> Text {
   text = printer.print(optimize(checker.read_program(with_main(body))).program)

@@ -29,6 +29,12 @@ pub fn rewrite(program: Program, function: Function, edit found: Fates) -> Funct
   places = Places(Locals(program, function.locals))
   var mentions = Map<PlaceId, Int>()
   places.for_each_variable(function.body, place => mentions.increment(place))
+
+  // A parameter's declaration is outside every block, and its value can be carried around any loop.
+  for name in function.parameters {
+    if places.of(local(name)) is some(place) { mentions.increment(place) }
+  }
+
   var rewriter = Rewriter { places, facts: Facts(), mentions }
   rewriter.block(function.body)
   for site, fate in rewriter.fates { found[site] = fate }
