@@ -138,5 +138,5 @@ test "code with nothing to dissolve is left as it was" {
 
 test "random programs keep every rule" {
   set_time_limit(120s)
-  for seed in 0..300 { _ = check_rules(samples.program(seed), [seed % 6]) }
+  for seed in 0..3000 { _ = check_rules(samples.program(seed), [seed % 6]) }
 }

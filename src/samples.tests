@@ -78,16 +78,18 @@ pub fn program(seed: Int) -> Text {
     shapes: Shape.all[..rng.between(1, 4)],
   }
 
+  // In a sparse program, a variable is often named only inside a loop or a branch.
+  density = [0.3, 0.8, 0.8][rng.below(3)]
   var text = "{helpers}\n"
   for shape in copy maker.shapes {
     for name in shape.variables {
-      if rng.chance(0.8) { text.add("{name} = {maker.construction(shape, 1)}\n") }
+      if rng.chance(density) { text.add("{name} = {maker.construction(shape, 1)}\n") }
     }
   }
 
   for _ in 0..rng.between(1, 10) { text.add(maker.statement(3, false)) }
   for ending in endings {
-    if rng.chance(0.6) { text.add("print({ending})\n") }
+    if rng.chance(density) { text.add("print({ending})\n") }
   }
 
   "{text}return {if rng.chance(0.2) { "p" } else { "nil" }}\n}\n"
