@@ -26,6 +26,8 @@ test "a statement that needs nothing moved is left alone" {
 test "what comes before a moved part still runs before it" {
   expect hoisted_main(`print(g.x, new P { x: 1 }.x)`)
     == `var held2 = g.x var held = new P { x: 1 } print(held2, held.x)`
+  expect hoisted_main(`print(f(g), g.x, new P { x: 1 }.x)`)
+    == `var held2 = f(g) var held3 = g.x var held = new P { x: 1 } print(held2, held3, held.x)`
 }
 
 test "a call that may be skipped gets a branch, even in a loop's condition" {

@@ -122,6 +122,19 @@ test "a variable that's nil or dissolved needs just one test" {
   expect allocations(body, each(0, 3)) == 0
 }
 
+test "a test against nil is trusted only as far as it goes" {
+  parts = ["p == nil", "nil != p", "not (p == nil)", "p == kept", "p.x > 0", "n % 2 == 0"]
+  condition = "{parts[each(0..6)]} {each("and", "or")} {parts[each(0..6)]}"
+  body = """
+    var p: Point = nil
+    if n > 1 \{ p = new Point \{ x: n, y: 0 } }
+    print({condition} ? p == nil : p != nil)
+    if {condition} \{ print(p == nil, 1) } else \{ print(p == nil, 2) }
+    while {condition} \{ print(p.x) break }
+    """
+  for n in 0..4 { expect allocations(body, n) == 0 }
+}
+
 test "only a record whose id is tested is counted" {
   body = `var p = new Point { x: 1, y: 2 } var q = new Point { x: 3, y: 4 } if n > 0 { keep(p) } print(p.x, q.x)`
   expect rewritten(body).count("serial = serial + 1") == 1
