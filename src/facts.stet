@@ -19,8 +19,42 @@ pub type Facts {
   entries: Map<PlaceId, Entry>,  // A place with no entry isn't dissolved.
   hollow: Set<PlaceId>,          // the places that hold nil whenever they aren't dissolved
 }
+  claim every a: PlaceId, b: PlaceId { stored(@entries, a, b) == stored(@entries, b, a) }
+  claim every a: PlaceId { stored(@entries, a, a) is none }
+  claim every a: PlaceId, b: PlaceId { stored(@entries, a, b) is not some(:never_same) }
 
-pub fn Facts.new() -> Facts { Facts { entries: Map(), hollow: Set() } }
+spec fn stored(entries: Map<PlaceId, Entry>, a: PlaceId, b: PlaceId) -> Link? {
+  if entries.get(a) is some(entry) { entry.links.get(b) } else { none }
+}
+
+// The ids that the places have at one moment of one run.
+pub type Ids = Map<PlaceId, Int>
+
+spec fn id(ids: Ids, place: PlaceId) -> Int { ids.get(place) else 0 }
+
+pub spec fn Facts.describe(self, ids: Ids) -> Bool {
+  every a: PlaceId, b: PlaceId {
+    (id(ids, a) == 0 or @may_be_dissolved(a))
+      and (id(ids, a) != 0 or not @is_dissolved(a))
+      and match @link(a, b) {
+        :always => id(ids, a) == id(ids, b)
+        :never_same => id(ids, a) != id(ids, b) or id(ids, a) == 0
+        :sometimes => true
+      }
+  }
+}
+
+spec fn is_assignment(before: Ids, after: Ids, place: PlaceId, value: Int) -> Bool {
+  every each: PlaceId {
+    id(after, each) == if each == place { value } else { id(before, each) }
+  }
+}
+
+pub fn Facts.new() -> Facts {
+  claim result.describe(Map())
+
+  Facts { entries: Map(), hollow: Set() }
+}
 
 pub fn Facts.may_be_dissolved(self, place: PlaceId) -> Bool { @entries.has(place) }
 
@@ -38,6 +72,10 @@ pub fn Facts.link(self, first: PlaceId, second: PlaceId) -> Link {
 
 // Returns the other places that may name this one's dissolved record.
 pub fn Facts.aliases(self, place: PlaceId) -> List<PlaceId> {
+  claim every other: PlaceId {
+    result.has(other) == (stored(@entries, place, other) is not none)
+  }
+
   entry = @entries.get(place) else return []
   entry.links.keys().sorted()
 }
@@ -49,22 +87,74 @@ pub fn Facts.sites(self, place: PlaceId) -> List<Size> {
 
 // The place's id becomes 0.
 pub fn Facts.clear(edit self, place: PlaceId) {
+  claim every before: Ids, after: Ids {
+    if (old self).describe(before) and is_assignment(before, after, place, 0) { @describe(after) }
+  }
+
+  claim not @entries.has(place) and keeps_others(old @entries, @entries, place)
+  claim every a: PlaceId, b: PlaceId {
+    stored(@entries, a, b)
+      == if a == place or b == place { none } else { stored(old @entries, a, b) }
+  }
+
   @hollow.swap_remove(place)
   entry = @entries.swap_remove(place) else return
-  for other, _ in entry.links { @entries[other].links.swap_remove(place) }
+  for other, _ in entry.links {
+    invariant not @entries.has(place) and keeps_others(old @entries, @entries, place)
+    invariant every a: PlaceId, b: PlaceId {
+      stored(@entries, a, b)
+        == if a == place or (b == place and not _rest.has(a)) {
+          none
+        } else {
+          stored(old @entries, a, b)
+        }
+    }
+
+    @entries[other].links.swap_remove(place)
+  }
+}
+
+spec fn certainty(entries: Map<PlaceId, Entry>, place: PlaceId) -> Bool? {
+  if entries.get(place) is some(entry) { entry.is_certain } else { none }
+}
+
+spec fn keeps_others(
+  before: Map<PlaceId, Entry>,
+  after: Map<PlaceId, Entry>,
+  place: PlaceId,
+) -> Bool {
+  every other: PlaceId {
+    other == place or certainty(after, other) == certainty(before, other)
+  }
 }
 
 // The place holds nil. It mustn't be a field, since building its record would leave this fact
 // stale.
 pub fn Facts.set_nil(edit self, place: PlaceId) {
+  claim every before: Ids, after: Ids {
+    if (old self).describe(before) and is_assignment(before, after, place, 0) { @describe(after) }
+  }
+
   @clear(place)
   @hollow.add(place)
 }
 
 // The place gets an id that no other has.
 pub fn Facts.create(edit self, place: PlaceId, site: Size) {
+  claim every before: Ids, after: Ids {
+    if (old self).describe(before)
+        and is_assignment(before, after, place, id(after, place))
+        and id(after, place) != 0
+        and every other: PlaceId { id(before, other) != id(after, place) } {
+      @describe(after)
+    }
+  }
+
   @clear(place)
+  spec cleared = @entries
   @entries[place] = Entry { is_certain: true, sites: Set.of([site]), links: Map() }
+  prove every a: PlaceId, b: PlaceId { stored(@entries, a, b) == stored(cleared, a, b) }
+  prove keeps_others(old @entries, @entries, place)
   @hollow.add(place)
 }
 
@@ -72,42 +162,118 @@ pub fn Facts.create(edit self, place: PlaceId, site: Size) {
 pub fn Facts.share(edit self, target: PlaceId, source: PlaceId) {
   require target != source
 
+  claim every before: Ids, after: Ids {
+    if (old self).describe(before) and is_assignment(before, after, target, id(before, source)) {
+      @describe(after)
+    }
+  }
+
   @clear(target)
+  spec cleared = @entries
   var entry = copy @entries.get(source) else return
   entry.links[source] = :always
-  for other, link in entry.links { @entries[other].links[target] = link }
+  prove every a: PlaceId {
+    entry.links.get(a) == if a == source { some(Link.always) } else { stored(cleared, source, a) }
+  }
+
+  for other, link in entry.links {
+    invariant not @entries.has(target) and keeps_others(old @entries, @entries, target)
+    invariant every a: PlaceId, b: PlaceId {
+      stored(@entries, a, b)
+        == if b == target and not _rest.has(a) { entry.links.get(a) } else { stored(cleared, a, b) }
+    }
+
+    @entries[other].links[target] = link
+  }
+
+  spec links = entry.links
   @entries[target] = entry
+  prove keeps_others(old @entries, @entries, target)
+    and certainty(@entries, target) == certainty(old @entries, source)
+  prove every a: PlaceId, b: PlaceId {
+    stored(@entries, a, b)
+      == if a == target {
+        links.get(b)
+      } else if b == target {
+        links.get(a)
+      } else {
+        stored(cleared, a, b)
+      }
+  }
+
   if @hollow.has(source) { @hollow.add(target) }
 }
 
 // The place's id has been tested.
 pub fn Facts.assume(edit self, place: PlaceId, is_dissolved: Bool) {
-  if not @entries.has(place) { return }
-  twins = @aliases(place).filter(other => @link(place, other) is :always)
-  for each in twins + [place] {
-    if is_dissolved {
-      @entries[each].is_certain = true
-      @hollow.add(each)
-    } else {
-      @clear(each)
-    }
+  claim every ids: Ids {
+    if (old self).describe(ids) and is_dissolved == (id(ids, place) != 0) { @describe(ids) }
   }
+
+  if not @entries.has(place) { return }
+  twins = @aliases(place).filter(other => @link(place, other) is :always) + [place]
+  prove every twin in twins { @link(place, twin) is :always }
+  for twin in twins {
+    invariant every ids: Ids {
+      if (old self).describe(ids) and is_dissolved == (id(ids, place) != 0) { @describe(ids) }
+    }
+
+    if is_dissolved { @confirm(twin) } else { @clear(twin) }
+  }
+}
+
+fn Facts.confirm(edit self, place: PlaceId) {
+  claim every ids: Ids {
+    if (old self).describe(ids) and id(ids, place) != 0 { @describe(ids) }
+  }
+
+  @entries[place].is_certain = true
+  prove every a: PlaceId, b: PlaceId { stored(@entries, a, b) == stored(old @entries, a, b) }
+  @hollow.add(place)
 }
 
 // Returns what holds where two paths meet.
 pub fn Facts.merged(self, other: Facts) -> Facts {
-  var entries = Map<PlaceId, Entry>()
-  for place, _ in @entries { entries[place] = merged_entry(self, other, place) }
-  for place, _ in other.entries {
-    if not entries.has(place) { entries[place] = merged_entry(self, other, place) }
+  claim every ids: Ids {
+    if @describe(ids) or other.describe(ids) { result.describe(ids) }
   }
 
+  var entries = Map<PlaceId, Entry>()
+  places = @entries.keys() + other.entries.keys().filter(place => not @entries.has(place))
+  prove every a: PlaceId { places.has(a) == (@entries.has(a) or other.entries.has(a)) }
+  for i, place in places {
+    invariant every a: PlaceId {
+      certainty(entries, a)
+        == if places[..i].has(a) { some(@is_dissolved(a) and other.is_dissolved(a)) } else { none }
+    }
+
+    invariant every a: PlaceId, b: PlaceId {
+      stored(entries, a, b) == if entries.has(a) { merged_link(self, other, a, b) } else { none }
+    }
+
+    entries[place] = merged_entry(self, other, place)
+  }
+
+  prove every a: PlaceId, b: PlaceId { stored(entries, a, b) == merged_link(self, other, a, b) }
   Facts { entries, hollow: @hollow.intersection(other.hollow) }
 }
 
+spec fn merged_link(first: Facts, second: Facts, a: PlaceId, b: PlaceId) -> Link? {
+  if stored(first.entries, a, b) is none and stored(second.entries, a, b) is none { return none }
+  if first.link(a, b) is :always and second.link(a, b) is :always { :always } else { :sometimes }
+}
+
 fn merged_entry(first: Facts, second: Facts, place: PlaceId) -> Entry {
+  claim result.is_certain == (first.is_dissolved(place) and second.is_dissolved(place))
+  claim every b: PlaceId { result.links.get(b) == merged_link(first, second, place, b) }
+
   var links = Map<PlaceId, Link>()
-  for alias in first.aliases(place) + second.aliases(place) {
+  aliases = first.aliases(place) + second.aliases(place)
+  for i, alias in aliases {
+    invariant every b: PlaceId {
+      links.get(b) == if aliases[..i].has(b) { merged_link(first, second, place, b) } else { none }
+    }
+
     is_always = first.link(place, alias) is :always and second.link(place, alias) is :always
     links[alias] = if is_always { :always } else { :sometimes }
   }
