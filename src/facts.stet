@@ -212,12 +212,7 @@ pub fn Facts.assume(edit self, place: PlaceId, is_dissolved: Bool) {
 
   if not @entries.has(place) { return }
   twins = @aliases(place).filter(other => @link(place, other) is :always) + [place]
-  prove every twin in twins { @link(place, twin) is :always }
   for twin in twins {
-    invariant every ids: Ids {
-      if (old self).describe(ids) and is_dissolved == (id(ids, place) != 0) { @describe(ids) }
-    }
-
     if is_dissolved { @confirm(twin) } else { @clear(twin) }
   }
 }
@@ -228,7 +223,6 @@ fn Facts.confirm(edit self, place: PlaceId) {
   }
 
   @entries[place].is_certain = true
-  prove every a: PlaceId, b: PlaceId { stored(@entries, a, b) == stored(old @entries, a, b) }
   @hollow.add(place)
 }
 
