@@ -3,6 +3,7 @@
 // As the new program runs, each place has an id. It's 0 if the place holds nil or a real record.
 // Otherwise it's the serial number of a record that hasn't been built, and the places that name
 // that record all have the same one. These facts say which tests of ids can be left out.
+part facts_meaning
 
 pub type PlaceId = Int
 
@@ -22,33 +23,6 @@ pub type Facts {
   claim every a: PlaceId, b: PlaceId { stored(@entries, a, b) == stored(@entries, b, a) }
   claim every a: PlaceId { stored(@entries, a, a) is none }
   claim every a: PlaceId, b: PlaceId { stored(@entries, a, b) is not some(:never_same) }
-
-spec fn stored(entries: Map<PlaceId, Entry>, a: PlaceId, b: PlaceId) -> Link? {
-  if entries.get(a) is some(entry) { entry.links.get(b) } else { none }
-}
-
-// The ids that the places have at one moment of one run.
-pub type Ids = Map<PlaceId, Int>
-
-spec fn id(ids: Ids, place: PlaceId) -> Int { ids.get(place) else 0 }
-
-pub spec fn Facts.describe(self, ids: Ids) -> Bool {
-  every a: PlaceId, b: PlaceId {
-    (id(ids, a) == 0 or @may_be_dissolved(a))
-      and (id(ids, a) != 0 or not @is_dissolved(a))
-      and match @link(a, b) {
-        :always => id(ids, a) == id(ids, b)
-        :never_same => id(ids, a) != id(ids, b) or id(ids, a) == 0
-        :sometimes => true
-      }
-  }
-}
-
-spec fn is_assignment(before: Ids, after: Ids, place: PlaceId, value: Int) -> Bool {
-  every each: PlaceId {
-    id(after, each) == if each == place { value } else { id(before, each) }
-  }
-}
 
 pub fn Facts.new() -> Facts {
   claim result.describe(Map())
@@ -72,6 +46,16 @@ pub fn Facts.link(self, first: PlaceId, second: PlaceId) -> Link {
 
 // Returns the other places that may name this one's dissolved record.
 pub fn Facts.aliases(self, place: PlaceId) -> List<PlaceId> {
+  // No other name for the record is missed, so none is left out of a change or a build.
+  claim every ids: Ids, other: PlaceId {
+    if @describe(ids)
+        and other != place
+        and id(ids, place) != 0
+        and id(ids, other) == id(ids, place) {
+      result.has(other)
+    }
+  }
+
   claim every other: PlaceId {
     result.has(other) == (stored(@entries, place, other) is not none)
   }
@@ -111,20 +95,6 @@ pub fn Facts.clear(edit self, place: PlaceId) {
     }
 
     @entries[other].links.swap_remove(place)
-  }
-}
-
-spec fn certainty(entries: Map<PlaceId, Entry>, place: PlaceId) -> Bool? {
-  if entries.get(place) is some(entry) { entry.is_certain } else { none }
-}
-
-spec fn keeps_others(
-  before: Map<PlaceId, Entry>,
-  after: Map<PlaceId, Entry>,
-  place: PlaceId,
-) -> Bool {
-  every other: PlaceId {
-    other == place or certainty(after, other) == certainty(before, other)
   }
 }
 
@@ -250,11 +220,6 @@ pub fn Facts.merged(self, other: Facts) -> Facts {
 
   prove every a: PlaceId, b: PlaceId { stored(entries, a, b) == merged_link(self, other, a, b) }
   Facts { entries, hollow: @hollow.intersection(other.hollow) }
-}
-
-spec fn merged_link(first: Facts, second: Facts, a: PlaceId, b: PlaceId) -> Link? {
-  if stored(first.entries, a, b) is none and stored(second.entries, a, b) is none { return none }
-  if first.link(a, b) is :always and second.link(a, b) is :always { :always } else { :sometimes }
 }
 
 fn merged_entry(first: Facts, second: Facts, place: PlaceId) -> Entry {
