@@ -108,6 +108,12 @@ test "only the variables that are used remain" {
     == `var p_x = n var p_y = 2 if n > 0 { var p = new Point { x: p_x, y: p_y } keep(p) }`
 }
 
+test "a test whose branches come to nothing is dropped, unless it can fail" {
+  start = `var p = new Point { x: 1, y: 2 }`
+  expect rewritten("{start} if n % 2 == 0 \{ p.x = 3 } print(p.y)") == `var p_y = 2 print(p_y)`
+  expect allocations("{start} if {each("n % 0", "1 / n")} == 0 \{ p.x = 3 } print(p.y)", 0) == 0
+}
+
 test "a variable that's nil or dissolved needs just one test" {
   body = `
     var best: Point = nil

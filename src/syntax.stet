@@ -129,6 +129,7 @@ pub fn Expr.contains(self, test: fn(Expr) -> Bool) -> Bool {
 pub fn Expr.is_harmless(self) -> Bool {
   not @contains(expr => match expr.kind {
     :field(_) | :negate | :call(_) | :new(_, _) => true
+    :binary(:quotient | :remainder) => not (expr.operands[1].kind is :number(by) and by > 0)
     :binary(operator) => operator.level > comparison_level
     :number(_) | :truth(_) | :nil | :text(_) | :local(_) | :global(_) | :invert | :choice => false
   })
