@@ -1,5 +1,65 @@
 #!/bin/sh
-# Tries the built program, $PROGRAM, in an empty folder.
+# Tries the built program, $PROGRAM, at full size. It runs in an empty folder.
 set -eu
 
-"$PROGRAM" --help | grep -q usage
+shoreline="$(dirname "$0")/../examples/shoreline.rec"
+
+expect_text() {
+  grep -qE -- "$2" "$1" || { echo "expected '$2' in $1, but got: $(tail "$1")"; exit 1; }
+}
+
+# Prints a text N times, with each @ replaced by the count so far and each # by one more.
+repeat() {
+  awk -v n="$1" -v text="$2" 'BEGIN {
+    for (i = 0; i < n; i++) { line = text; gsub(/@/, i, line); gsub(/#/, i + 1, line); print line }
+  }'
+}
+
+# Compares the two versions of a main whose body is on standard input.
+compare_main() {
+  {
+    echo 'record P { x: int } global g: P fn main(n: int) { var p0 = new P { x: 1 }'
+    cat
+    echo '}'
+  } | "$PROGRAM" compare - 3 > out
+}
+
+# Millions of points go, and the printed program runs as the original does.
+"$PROGRAM" compare "$shoreline" 1000000 > new.rec
+expect_text new.rec 'in all +3,000,010 +20$'
+"$PROGRAM" run "$shoreline" 200000 > before
+"$PROGRAM" run new.rec 200000 > after
+expect_text before 'it closes: true'
+diff before after
+
+# The new program can itself be rewritten.
+"$PROGRAM" compare new.rec 200000 > out
+expect_text out 'in all +4 +4$'
+
+# A long function, in which each name may share the record of every earlier one.
+repeat 20000 'var p# = p@ if n == @ { p# = new P { x: 0 } } p#.x = p#.x + 1 print(p#.x)' | compare_main
+expect_text out 'in all +2 +0$'
+
+# Loops that are nested deeply don't take exponential time.
+{
+  repeat 100 'var p# = p@ var i@ = 0 while i@ < 1 { i@ = i@ + 1 p@ = new P { x: p#.x + 1 }'
+  repeat 100 '}'
+} | compare_main
+expect_text out 'in all +101 +0$'
+
+# The deepest expression inside the deepest block fits on the stack.
+{
+  repeat 990 'if n > 0 {'
+  echo 'if n > 5 { g = p0 } print(p0.x'
+  repeat 990 '+ p0.x'
+  echo ')'
+  repeat 990 '}'
+} | compare_main
+expect_text out 'in all +1 +0$'
+
+# A program whose rewrite would pass the limit on nesting is refused, and nothing is printed.
+code=0
+{ echo 'if n > 5 { g = p0 } print(p0.x'; repeat 998 '+ p0.x'; echo ')'; } | compare_main 2> err || code=$?
+[ "$code" = 4 ]
+[ ! -s out ]
+expect_text err 'nested more than 1000 deep'
