@@ -15,3 +15,18 @@
 5. A record is built only in a run in which it escapes.
 6. The printed program is one that the command can read and run.
 7. A record that the explanation calls "never built" is never built.
+
+## Other rules
+- A statement's records are built just before it runs. So one that stops partway with an error may
+  have built a record that it never handed over, which is the one exception to rule 5.
+- The explanation covers every run, so it can list an escape that no run reaches. It says "never
+  reached" of code after a jump, or behind a test that the optimizer decided, and drops that code.
+- The new program keeps the original's names, but not its comments or layout. A function with no
+  `new` is otherwise unchanged.
+- A calculation that could stop the program stays, even if its field is never read.
+- If both programs stop with the same error, `compare` says so and exits with 0.
+- Blocks, and expressions, can each be nested 1,000 deep. Each `else if`, and each operator in a chain,
+  counts as a level. If the rewrite would pass that, nothing is printed and the exit code is 4.
+- A call's `(`, and a `return`'s value, have to begin on the same line as the word before them. A text
+  has no escapes, and can't hold a quote or a control character.
+- A run has no time limit, and never frees a record: each takes 8 bytes a field until the run ends.

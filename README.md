@@ -1,3 +1,107 @@
 # dissolve
 
-An optimizer that replaces short-lived records with plain variables. SPEC.md describes it.
+An optimizer that replaces short-lived records with plain variables. It builds a real record only in
+the runs where the record escapes: it's passed to a function, returned, or stored in a global or in
+a real record.
+
+    stet build -o tmp/dissolve
+    tmp/dissolve rewrite examples/rare.rec               # the new program, and why its records remain
+    tmp/dissolve compare examples/shoreline.rec 1000000  # that, and both versions' allocations
+    tmp/dissolve run examples/shoreline.rec 1000         # just run a program
+
+The numbers are the arguments of the program's `main`, and `-` as the file reads standard input. The
+shoreline goes from 3,000,010 records to 20.
+
+## An example
+
+examples/rare.rec has this `main`:
+
+    fn main(n: int) {
+      var p = new Point { x: n, y: 2 }
+      if n > 100 {
+        kept = p
+        kept.x = 100
+      }
+      print(p.x, p == kept)
+    }
+
+`tmp/dissolve compare examples/rare.rec 7` prints its declarations, and then this. The explanation
+and the counts are comments, so the output can be run as it is.
+
+    fn main(n: int) {
+      var serial = 0
+      var p_x = n
+      var p_y = 2
+      var p: Point = nil
+      serial = serial + 1
+      var p_id = serial
+      if n > 100 {
+        p = new Point { x: p_x, y: p_y }
+        p_id = 0
+        kept = p
+        kept.x = 100
+      }
+      print(p_id != 0 ? p_x : p.x, p == kept and p_id == 0)
+    }
+
+    // Records, by their line and column in the original
+    //   6:11 new Point: built only if it's
+    //       stored in the global `kept` on line 8
+
+    // Allocations  before   after
+    //   Point           1       0
+    //   in all          1       0
+    // Both programs gave the same output (1 line).
+
+A record that hasn't been built has a serial number, here in `p_id`, which becomes 0 once it's built.
+Names with the same number mean the same record, so a change or a build is repeated for each of them.
+The numbers only appear where the answer depends on the path that a run takes.
+
+A record that's put in a field of a dissolved record stays dissolved if it's small: at most 32
+fields, counting those of the records that it can hold. A linked record, such as a list's node, isn't.
+
+## The language
+
+    record Point { x: int, y: int }     // a field is an int, a bool or a record
+    global kept: Point                  // starts as 0, false or nil
+    fn twice(n: int): int { return 2 * n }
+    fn main(steps: int) { print("twice", twice(steps)) }
+
+- **Statements:** `var x = e`, `var p: Point = nil`, `x = e`, `p.x = e`, `f(a, b)`, `print(a, b)`,
+  `if e { … } else { … }`, `while e { … }`, `break`, `continue`, `return` and `return e`.
+- **Operators,** loosest first: `c ? a : b`, `or`, `and`, `not`, `== != < <= > >=`, `+ -`, `* / %`,
+  `-a`. Operands run from left to right, and `?:`, `or` and `and` skip the ones that they don't need.
+- **Records** are made by `new Point { x: 1, y: 2 }`, and are never copied: assigning one gives it
+  another name, and `==` asks whether two names mean the same one. Any name for one may be `nil`.
+- **Types** are checked before a program runs. An int has 64 bits, and `/` rounds toward 0. `print`
+  takes ints, bools and `"text"`, and puts a space between them.
+- **A variable** lasts until the end of its block. It can't hide another variable or a global, and a
+  name has one type throughout a function.
+- **A program stops with an error** on overflow, division by zero, a field of nil, or more than a
+  million nested calls.
+
+The exit code is 1 if `run`'s program stops with an error, 2 for a mistake in the command line or the
+program, 3 if output was lost, and 4 if the rewrite failed one of the checks below.
+
+## What's proved, checked and tested
+
+**Proved**
+- The analysis's bookkeeping. If what it knows about which names may or must share an unbuilt record
+  is true, it's still true after a `new`, an assignment, a test of a serial number or a meeting of
+  two paths, and its list of a record's other names misses none. That the rewriter tells it about the
+  right steps, and what it knows about nil, are only tested.
+- A variable that the optimizer adds never has the name of an existing variable or global.
+- Given the results of two runs, `compare` gives counts exactly when they printed the same, ended
+  the same way, and the new one allocated no more of any record type. Running them is only tested.
+
+**Checked each time**
+- `rewrite` and `compare` parse and type-check the new program's text before they print it.
+- `compare` runs that text and the original, on the numbers that you give, and compares them as above.
+
+**Only tested**
+- That the rewrite as a whole is right: the same output and errors, the same answers to `==`, changes
+  seen through every name, and no more allocations. Hand-written cases and 3,000 random programs run
+  in both versions on a separate, plain interpreter.
+- That it builds nothing needlessly. That interpreter watches which of the original's records escape,
+  and a run of the new program that ends without an error has to allocate exactly that many.
+- That no record escapes whose `new` is explained as "never built".
