@@ -88,6 +88,24 @@ test "an error in a field that's never read still stops the program" {
   expect allocations(`print(1) var p = new Point { x: 1 / n, y: kept.x } print(2)`, each(0, 1)) == 0
 }
 
+// Each of these stops the program when n is the smallest int.
+const failing: List<Text> = ["-n", "n + n", "n - 1", "n * 2", "n / -1", "1 / (n - n)", "n % 0"]
+
+test "a calculation that fails still stops the program, wherever its value goes unused" {
+  calculation = failing[each(0..failing.size)]
+  unused: Text = each(
+    "var q = new Point \{ x: {calculation}, y: 0 }",
+    "var q = new Point \{ x: n < 0 ? {calculation} : 0, y: 0 }",
+    "var line = new Line \{ a: p, b: new Point \{ x: ({calculation}) / 2, y: 0 } }",
+    "p.x = {calculation}",
+    "if {calculation} > 0 \{ p.x = 3 }",
+    "if not (n < 0 and {calculation} > 0) \{ p = nil }",
+  )
+  source = with_main("var p = new Point \{ x: 1, y: 2 } print(1) {unused} print(2)")
+  expect model.observe(checker.read_program(source), [Int.min_value()]).fault is not none
+  expect check_rules(source, [Int.min_value()]) == 0
+}
+
 test "a parameter that's only named inside a loop keeps its record from one turn to the next" {
   walk =
     `fn walk(p: Point, n: int) { while n > 0 { n = n - 1 p = new Point { x: p.x + 1, y: 0 } } }`
