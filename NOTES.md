@@ -14,7 +14,9 @@
 4. No run allocates more records than it did before.
 5. A record is built only in a run in which it escapes.
 6. The printed program is one that the command can read and run.
-7. A record that the explanation calls "never built" is never built.
+7. A record that the explanation calls "never built" is never built, and a `new` that it calls
+   "never reached" never runs.
+8. The first way in which a record escapes is among the reasons that are listed for its `new`.
 
 ## Other rules
 - A statement's records are built just before it runs. So one that stops partway with an error may

@@ -2,20 +2,15 @@
 part of rewriter
 
 // Builds the record that an expression names, and any that the expression hands over on the way.
-// A `new` is left as it is, since its record is needed at once.
 fn Rewriter.hand_over(edit self, expr: Expr, escape: Escape) {
-  if expr.kind is :new(record, _) {
-    @fate(expr.at).escapes.add(escape)
-    for operand in expr.operands { @hand_over(operand, along_with(record, escape)) }
-  } else if @places.of(expr) is some(place) {
-    @build(place, escape)
-  } else {
-    @build_within(expr)
-  }
+  @build_within(expr)
+  @build_named(expr, escape)
 }
 
-// Builds the records that an expression hands over, but not the one that it names.
+// Builds the records that an expression hands over, but not the one that it names. They're taken in
+// the order of a run, so that each is explained by the first way in which it escapes.
 fn Rewriter.build_within(edit self, expr: Expr) {
+  for operand in expr.operands { @build_within(operand) }
   for i, operand in expr.operands {
     route: Route? = match expr.kind {
       :call(function) => :passed(function)
@@ -23,11 +18,20 @@ fn Rewriter.build_within(edit self, expr: Expr) {
       else => none
     }
 
-    if route is some(way) {
-      @hand_over(operand, Escape { route: way, at: expr.at })
-    } else {
-      @build_within(operand)
+    if route is some(way) { @build_named(operand, Escape { route: way, at: expr.at }) }
+  }
+}
+
+// Builds the record that an expression names, once `build_within` has seen the expression. A `new`
+// is left as it is, since its record is needed at once.
+fn Rewriter.build_named(edit self, expr: Expr, escape: Escape) {
+  if expr.kind is :new(record, fields) {
+    @fate(expr.at).escapes.add(escape)
+    for i, operand in expr.operands {
+      if @link(fields[i], operand) is none { @build_named(operand, along_with(record, escape)) }
     }
+  } else if @places.of(expr) is some(place) {
+    @build(place, escape)
   }
 }
 

@@ -44,6 +44,26 @@ test "each new is listed, with every way in which its records escape" {
     """
 }
 
+test "a record that one statement hands over twice is explained by the first time" {
+  source = `
+    record Point { x: int }
+    record Line { end: Point }
+    fn cut(line: Line): int { line.end = nil return 0 }
+    fn draw(line: Line, width: int) {}
+    fn main() {
+      var line = new Line { end: new Point { x: 1 } }
+      draw(line, cut(line))
+    }
+    `
+  expect explained(source) == """
+    Records, by their line and column in the original
+      6:14 new Line: built only if it's
+          passed to `cut` on line 7
+      6:30 new Point: built only if it's
+          part of the Line that's passed to `cut` on line 7
+    """
+}
+
 test "a program with no new says so" {
   expect explained(`fn main() {}`) == "The program makes no records."
 }

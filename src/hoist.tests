@@ -45,8 +45,8 @@ test "random programs behave as they did" {
     source = samples.program(seed)
     before = model.observe(checker.read_program(source), [seed % 6])
     after = model.observe(checker.read_program(hoisted(source)), [seed % 6])
-    expect (after.lines, after.fault, after.allocated)
-      == (before.lines, before.fault, before.allocated)
-    expect after.escaped.size == before.escaped.size
+    expect (after.lines, after.fault, after.records.size)
+      == (before.lines, before.fault, before.records.size)
+    expect after.escaped().size == before.escaped().size
   }
 }

@@ -64,7 +64,8 @@ test "a random program, printed and read again, runs as the model says" {
     outcome =
       run(checker.read_program(printer.print(program)), [seed % 6], line => lines.push(line))
     expect lines == observed.lines and outcome.stop?.fault.name == observed.fault
-    expect outcome.allocations.sum() == observed.allocated
+    expect outcome.allocations
+      == program.records.map((type, _) => observed.records.count(record => record.type == type))
     if observed.fault is none { finished += 1 }
   }
 

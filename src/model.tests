@@ -1,28 +1,36 @@
 // A slow, plain interpreter, written from README.md's account of the language. It also watches
-// which records escape as the program runs, which says how many the optimizer should build.
+// how records escape as the program runs, which says what the optimizer should build, and why.
+import ./fates { Escape, Route }
 import ./syntax { Expr, Operator, Program, Statement }
 
-pub data Observed {
-  lines: List<Text>,
-  fault: Text?,
-  allocated: Int,
-  escaped: List<Size>,  // the position of the `new` of each record that escaped
+pub data Observed { lines: List<Text>, fault: Text?, records: List<Allocation> }
+
+pub data Allocation {
+  type: Text,
+  site: Size,              // the position of its `new`
+  escape: Escape? = none,  // the first way in which it escaped
+}
+
+pub fn Observed.escaped(self) -> List<Allocation> {
+  @records.filter(record => record.escape is not none)
 }
 
 type Value = number(Int) | truth(Bool) | text(Text) | nil | record(Int)
 type Flow = onward | broke | continued | returned(Value)
-data Object { type: Text, site: Size, fields: Map<Text, Value>, has_escaped: Bool = false }
+data Object { allocation: Allocation, fields: Map<Text, Value> }
 data Trap { fault: Text }
 
 type World {
   program: read Program,
+  small: List<Text>,  // the types of the records that can be in a field without escaping
   globals: Map<Text, Value> = Map(),
   objects: List<Object> = [],
   lines: List<Text> = [],
 }
 
 pub fn observe(program: Program, arguments: [Int]) -> Observed {
-  var world = World { program }, fault: Text? = none
+  small = program.records.keys().filter(type => field_count(program, type) is some(n) and n <= 32)
+  var world = World { program, small }, fault: Text? = none
   for name, slot in program.globals {
     world.globals[name] = match slot.type {
       :int => :number(0)
@@ -31,35 +39,50 @@ pub fn observe(program: Program, arguments: [Int]) -> Observed {
     }
   }
 
-  _ = world.call("main", arguments.map(n => Value.number(n))) catch e { fault = e.fault }
-  escaped = world.objects.filter(object => object.has_escaped).map(object => object.site)
-  Observed { lines: world.lines, fault, allocated: world.objects.size, escaped }
+  _ = world.call("main", arguments.map(n => Value.number(n)), 0) catch e { fault = e.fault }
+  Observed { lines: world.lines, fault, records: world.objects.map(object => object.allocation) }
 }
 
-fn World.escape(edit self, value: Value) {
+// Counts a record's fields, and those of the records that it can hold. A linked one has no count.
+fn field_count(program: Program, type: Str, outer: [Text] = []) -> Int? {
+  if outer.has(type) { return none }
+  var count = 0
+  for _, slot in program.records[type].fields {
+    count += 1
+    if slot.type is :record(inner) { count += try field_count(program, inner, outer + [type]) }
+  }
+
+  count
+}
+
+fn World.escape(edit self, value: Value, route: Route, at: Size, inside: Text? = none) {
   :record(id) = value else return
-  if replace(edit @objects[id].has_escaped, true) { return }
-  for inner in @objects[id].fields.values() { @escape(inner) }
+  if @objects[id].allocation.escape is not none { return }
+  @objects[id].allocation.escape = Escape { route, at, inside }
+  outermost: Text = inside else @objects[id].allocation.type
+  for inner in @objects[id].fields.values() { @escape(inner, route, at, outermost) }
 }
 
-fn World.store(edit self, id: Int, field: Str, value: Value) {
+fn World.store(edit self, id: Int, field: Str, value: Value, at: Size) {
   @objects[id].fields[field] = value
-
-  // Node is the only linked record in the tests that use this model.
-  is_linked = value is :record(inner) and @objects[inner].type == "Node"
-  if is_linked or @objects[id].has_escaped { @escape(value) }
+  :record(inner) = value else return
+  type = @objects[inner].allocation.type
+  if not @small.has(type) {
+    @escape(value, :link(field, type), at)
+  } else if @objects[id].allocation.escape is not none {
+    @escape(value, :field(field), at)
+  }
 }
 
-fn World.call(edit self, name: Str, arguments: [Value]) -> Value {
+fn World.call(edit self, name: Str, arguments: [Value], at: Size) -> Value {
   function = @program.functions[name]
   var locals = Map<Text, Value>()
   for i, argument in arguments {
-    @escape(argument)
+    @escape(argument, :passed(name), at)
     locals[function.parameters[i]] = argument
   }
 
   :returned(result) = @block(edit locals, function.body) else return :nil
-  @escape(result)
   result
 }
 
@@ -81,9 +104,9 @@ fn World.statement(edit self, edit locals: Map<Text, Value>, statement: Statemen
         :local(name) => locals[name] = value
         :global(name) => {
           @globals[name] = value
-          @escape(value)
+          @escape(value, :global(name), target.at)
         }
-        :field(name) => @store(id_of(owners[0]), name, value)
+        :field(name) => @store(id_of(owners[0]), name, value, target.at)
         else => panic("not a target")
       }
     }
@@ -106,7 +129,11 @@ fn World.statement(edit self, edit locals: Map<Text, Value>, statement: Statemen
     }
     :break_loop => return :broke
     :continue_loop => return :continued
-    :leave(some(expr), _) => return :returned(@value(locals, expr))
+    :leave(some(expr), at) => {
+      result = @value(locals, expr)
+      @escape(result, :returned, at)
+      return :returned(result)
+    }
     :leave(none, _) => return :returned(:nil)
   }
 
@@ -148,13 +175,13 @@ fn World.value(edit self, locals: Map<Text, Value>, expr: Expr) -> Value {
     }
     :call(name) => {
       arguments = @values(locals, parts)
-      @call(name, arguments)
+      @call(name, arguments, expr.at)
     }
     :new(type, fields) => {
       values = @values(locals, parts)
       id = @objects.size
-      @objects.push(Object { type, site: expr.at, fields: Map() })
-      for i, field in fields { @store(id, field, values[i]) }
+      @objects.push(Object { allocation: Allocation { type, site: expr.at }, fields: Map() })
+      for i, field in fields { @store(id, field, values[i], expr.at) }
       :record(id)
     }
   }

@@ -1,5 +1,5 @@
 import ./checker
-import ./model
+import ./model { Allocation, Observed }
 import ./printer
 import ./samples
 
@@ -10,14 +10,31 @@ fn check_rules(source: Str, arguments: [Int]) -> Int {
   optimized = optimize(program)
   after = model.observe(checker.read_program(printer.print(optimized.program)), arguments)
   expect after.lines == before.lines and after.fault == before.fault
-  expect after.allocated <= before.allocated
+  for type, _ in program.records {
+    expect count(after.records, type) <= count(before.records, type)
 
-  // No record escaped whose `new` is explained as never built, or as never reached.
-  for site in before.escaped { expect not optimized.fates[site].escapes.is_empty() }
+    // A statement's records are built just before it, so one that stops partway may build extra.
+    if before.fault is none {
+      expect count(after.records, type) == count(before.escaped(), type)
+    }
+  }
 
-  // A statement's records are built just before it, so one that stops partway may have built extra.
-  if before.fault is none { expect after.allocated == before.escaped.size }
-  after.allocated
+  check_explanation(optimized.fates, before)
+  after.records.size
+}
+
+fn count(records: [Allocation], type: Str) -> Int { records.count(record => record.type == type) }
+
+fn check_explanation(fates: Fates, run: Observed) {
+  for record in run.records {
+    expect fates.has(record.site)  // It isn't called "never reached".
+    fate = fates[record.site]
+    if record.escape is some(escape) {
+      expect fate.escapes.has(escape)
+    } else if run.fault is none {
+      expect fate.is_dissolved  // It isn't called "built at once".
+    }
+  }
 }
 
 const declarations = `
