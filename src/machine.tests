@@ -1,5 +1,6 @@
 import ./checker
 import ./model
+import ./oddities
 import ./printer
 import ./samples
 
@@ -55,18 +56,23 @@ test "allocations are counted for each record type" {
   expect run(program, [3], _ => {}).allocations == [3, 0]
 }
 
+// Checks a program, printed and read again, against the model. Says whether it ran to its end.
+fn check_run(source: Str, argument: Int) -> Bool {
+  program = checker.read_program(source)
+  observed = model.observe(program, [argument])
+  var lines = List<Text>()
+  outcome = run(checker.read_program(printer.print(program)), [argument], line => lines.push(line))
+  expect lines == observed.lines and outcome.stop?.fault.name == observed.fault
+  expect outcome.allocations
+    == program.records.map((type, _) => observed.records.count(record => record.type == type))
+  observed.fault is none
+}
+
 test "a random program, printed and read again, runs as the model says" {
   var finished = 0
   for seed in 0..200 {
-    program = checker.read_program(samples.program(seed))
-    observed = model.observe(program, [seed % 6])
-    var lines = List<Text>()
-    outcome =
-      run(checker.read_program(printer.print(program)), [seed % 6], line => lines.push(line))
-    expect lines == observed.lines and outcome.stop?.fault.name == observed.fault
-    expect outcome.allocations
-      == program.records.map((type, _) => observed.records.count(record => record.type == type))
-    if observed.fault is none { finished += 1 }
+    if check_run(samples.program(seed), seed % 6) { finished += 1 }
+    _ = check_run(oddities.program(seed), seed % 6)
   }
 
   // The samples would test little if most stopped early, or if none did.

@@ -44,7 +44,7 @@ pub fn observe(program: Program, arguments: [Int]) -> Observed {
 }
 
 // Counts a record's fields, and those of the records that it can hold. A linked one has no count.
-fn field_count(program: Program, type: Str, outer: [Text] = []) -> Int? {
+pub fn field_count(program: Program, type: Str, outer: [Text] = []) -> Int? {
   if outer.has(type) { return none }
   var count = 0
   for _, slot in program.records[type].fields {

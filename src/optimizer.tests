@@ -1,5 +1,6 @@
 import ./checker
 import ./model { Allocation, Observed }
+import ./oddities
 import ./printer
 import ./samples
 
@@ -193,4 +194,9 @@ test "code with nothing to dissolve is left as it was" {
 test "random programs keep every rule" {
   set_time_limit(120s)
   for seed in 0..3000 { _ = check_rules(samples.program(seed), [seed % 6]) }
+}
+
+test "programs with odd records, names and numbers keep every rule" {
+  set_time_limit(120s)
+  for seed in 0..2000 { _ = check_rules(oddities.program(seed), [seed % 6]) }
 }
