@@ -47,11 +47,11 @@ pub fn Facts.link(self, first: PlaceId, second: PlaceId) -> Link {
 // Returns the other places that may name this one's dissolved record.
 pub fn Facts.aliases(self, place: PlaceId) -> List<PlaceId> {
   // No other name for the record is missed, so none is left out of a change or a build.
-  claim every ids: Ids, other: PlaceId {
-    if @describe(ids)
+  claim every now: Snapshot, other: PlaceId {
+    if @describe(now)
         and other != place
-        and id(ids, place) != 0
-        and id(ids, other) == id(ids, place) {
+        and id(now, place) != 0
+        and id(now, other) == id(now, place) {
       result.has(other)
     }
   }
@@ -64,18 +64,31 @@ pub fn Facts.aliases(self, place: PlaceId) -> List<PlaceId> {
   entry.links.keys().sorted()
 }
 
+// Returns the position of each `new` that may have made the place's dissolved record.
 pub fn Facts.sites(self, place: PlaceId) -> List<Size> {
+  // The one that really made it is never missed, so a build is always blamed on it.
+  claim every now: Snapshot {
+    if @describe(now) and id(now, place) != 0 { result.has(content(now, place).site) }
+  }
+
+  claim every site: Size { result.has(site) == has_site(@entries, place, site) }
+
   entry = @entries.get(place) else return []
   entry.sites.keys()
 }
 
 // The place's id becomes 0.
 pub fn Facts.clear(edit self, place: PlaceId) {
-  claim every before: Ids, after: Ids {
-    if (old self).describe(before) and is_assignment(before, after, place, 0) { @describe(after) }
+  claim every before: Snapshot, after: Snapshot {
+    if (old self).describe(before)
+        and changes_only(before, after, place)
+        and id(after, place) == 0 {
+      @describe(after)
+    }
   }
 
   claim not @entries.has(place) and keeps_others(old @entries, @entries, place)
+  claim every a: PlaceId { @is_hollow(a) == (a != place and (old self).is_hollow(a)) }
   claim every a: PlaceId, b: PlaceId {
     stored(@entries, a, b)
       == if a == place or b == place { none } else { stored(old @entries, a, b) }
@@ -101,8 +114,13 @@ pub fn Facts.clear(edit self, place: PlaceId) {
 // The place holds nil. It mustn't be a field, since building its record would leave this fact
 // stale.
 pub fn Facts.set_nil(edit self, place: PlaceId) {
-  claim every before: Ids, after: Ids {
-    if (old self).describe(before) and is_assignment(before, after, place, 0) { @describe(after) }
+  claim every before: Snapshot, after: Snapshot {
+    if (old self).describe(before)
+        and changes_only(before, after, place)
+        and id(after, place) == 0
+        and content(after, place).is_nil {
+      @describe(after)
+    }
   }
 
   @clear(place)
@@ -111,9 +129,10 @@ pub fn Facts.set_nil(edit self, place: PlaceId) {
 
 // The place gets an id that no other has.
 pub fn Facts.create(edit self, place: PlaceId, site: Size) {
-  claim every before: Ids, after: Ids {
+  claim every before: Snapshot, after: Snapshot {
     if (old self).describe(before)
-        and is_assignment(before, after, place, id(after, place))
+        and changes_only(before, after, place)
+        and content(after, place).site == site
         and id(after, place) != 0
         and every other: PlaceId { id(before, other) != id(after, place) } {
       @describe(after)
@@ -132,8 +151,10 @@ pub fn Facts.create(edit self, place: PlaceId, site: Size) {
 pub fn Facts.share(edit self, target: PlaceId, source: PlaceId) {
   require target != source
 
-  claim every before: Ids, after: Ids {
-    if (old self).describe(before) and is_assignment(before, after, target, id(before, source)) {
+  claim every before: Snapshot, after: Snapshot {
+    if (old self).describe(before)
+        and changes_only(before, after, target)
+        and content(after, target) == content(before, source) {
       @describe(after)
     }
   }
@@ -160,6 +181,10 @@ pub fn Facts.share(edit self, target: PlaceId, source: PlaceId) {
   @entries[target] = entry
   prove keeps_others(old @entries, @entries, target)
     and certainty(@entries, target) == certainty(old @entries, source)
+  prove every site: Size {
+    has_site(@entries, target, site) == has_site(old @entries, source, site)
+  }
+
   prove every a: PlaceId, b: PlaceId {
     stored(@entries, a, b)
       == if a == target {
@@ -176,8 +201,8 @@ pub fn Facts.share(edit self, target: PlaceId, source: PlaceId) {
 
 // The place's id has been tested.
 pub fn Facts.assume(edit self, place: PlaceId, is_dissolved: Bool) {
-  claim every ids: Ids {
-    if (old self).describe(ids) and is_dissolved == (id(ids, place) != 0) { @describe(ids) }
+  claim every now: Snapshot {
+    if (old self).describe(now) and is_dissolved == (id(now, place) != 0) { @describe(now) }
   }
 
   if not @entries.has(place) { return }
@@ -188,8 +213,8 @@ pub fn Facts.assume(edit self, place: PlaceId, is_dissolved: Bool) {
 }
 
 fn Facts.confirm(edit self, place: PlaceId) {
-  claim every ids: Ids {
-    if (old self).describe(ids) and id(ids, place) != 0 { @describe(ids) }
+  claim every now: Snapshot {
+    if (old self).describe(now) and id(now, place) != 0 { @describe(now) }
   }
 
   @entries[place].is_certain = true
@@ -198,8 +223,8 @@ fn Facts.confirm(edit self, place: PlaceId) {
 
 // Returns what holds where two paths meet.
 pub fn Facts.merged(self, other: Facts) -> Facts {
-  claim every ids: Ids {
-    if @describe(ids) or other.describe(ids) { result.describe(ids) }
+  claim every now: Snapshot {
+    if @describe(now) or other.describe(now) { result.describe(now) }
   }
 
   var entries = Map<PlaceId, Entry>()
@@ -215,6 +240,11 @@ pub fn Facts.merged(self, other: Facts) -> Facts {
       stored(entries, a, b) == if entries.has(a) { merged_link(self, other, a, b) } else { none }
     }
 
+    invariant every a: PlaceId, site: Size {
+      has_site(entries, a, site)
+        == (entries.has(a) and (has_site(@entries, a, site) or has_site(other.entries, a, site)))
+    }
+
     entries[place] = merged_entry(self, other, place)
   }
 
@@ -225,6 +255,10 @@ pub fn Facts.merged(self, other: Facts) -> Facts {
 fn merged_entry(first: Facts, second: Facts, place: PlaceId) -> Entry {
   claim result.is_certain == (first.is_dissolved(place) and second.is_dissolved(place))
   claim every b: PlaceId { result.links.get(b) == merged_link(first, second, place, b) }
+  claim every site: Size {
+    result.sites.has(site)
+      == (has_site(first.entries, place, site) or has_site(second.entries, place, site))
+  }
 
   var links = Map<PlaceId, Link>()
   aliases = first.aliases(place) + second.aliases(place)

@@ -1,27 +1,53 @@
 // What the facts mean, in the terms that their claims use.
 part of facts
 
-// The ids that the places have at one moment of one run.
-pub type Ids = Map<PlaceId, Int>
+// What a place holds. With an id, that's a record from the `new` at `site`. Without one, it's nil
+// or a real record.
+pub data Content { id: Int = 0, site: Size = 0, is_nil: Bool = false }
 
-spec fn id(ids: Ids, place: PlaceId) -> Int { ids.get(place) else 0 }
+// What the places hold at one moment of one run.
+pub type Snapshot = Map<PlaceId, Content>
 
-// Says whether the facts are true of those ids. It leaves out the sites and the hollow places.
-pub spec fn Facts.describe(self, ids: Ids) -> Bool {
+pub spec fn content(now: Snapshot, place: PlaceId) -> Content { now.get(place) else Content {} }
+
+pub spec fn id(now: Snapshot, place: PlaceId) -> Int { content(now, place).id }
+
+// Says whether the facts are true at that moment.
+pub spec fn Facts.describe(self, now: Snapshot) -> Bool {
+  @describe_ids(now) and @describe_nils(now) and @describe_sites(now)
+}
+
+spec fn Facts.describe_ids(self, now: Snapshot) -> Bool {
   every a: PlaceId, b: PlaceId {
-    (id(ids, a) == 0 or @may_be_dissolved(a))
-      and (id(ids, a) != 0 or not @is_dissolved(a))
+    (id(now, a) == 0 or @may_be_dissolved(a))
+      and (id(now, a) != 0 or not @is_dissolved(a))
       and match @link(a, b) {
-        :always => id(ids, a) == id(ids, b)
-        :never_same => id(ids, a) != id(ids, b) or id(ids, a) == 0
+        :always => id(now, a) == id(now, b)
+        :never_same => id(now, a) != id(now, b) or id(now, a) == 0
         :sometimes => true
       }
   }
 }
 
-spec fn is_assignment(before: Ids, after: Ids, place: PlaceId, value: Int) -> Bool {
-  every each: PlaceId {
-    id(after, each) == if each == place { value } else { id(before, each) }
+spec fn Facts.describe_nils(self, now: Snapshot) -> Bool {
+  every a: PlaceId {
+    id(now, a) != 0 or content(now, a).is_nil or not @is_hollow(a)
+  }
+}
+
+spec fn Facts.describe_sites(self, now: Snapshot) -> Bool {
+  every a: PlaceId {
+    id(now, a) == 0 or has_site(@entries, a, content(now, a).site)
+  }
+}
+
+spec fn has_site(entries: Map<PlaceId, Entry>, place: PlaceId, site: Size) -> Bool {
+  entries.get(place) is some(entry) and entry.sites.has(site)
+}
+
+spec fn changes_only(before: Snapshot, after: Snapshot, place: PlaceId) -> Bool {
+  every other: PlaceId {
+    other == place or content(after, other) == content(before, other)
   }
 }
 
@@ -40,9 +66,12 @@ spec fn keeps_others(
   after: Map<PlaceId, Entry>,
   place: PlaceId,
 ) -> Bool {
-  every other: PlaceId {
+  (every other: PlaceId {
     other == place or certainty(after, other) == certainty(before, other)
-  }
+  })
+    and every other: PlaceId, site: Size {
+      other == place or has_site(after, other, site) == has_site(before, other, site)
+    }
 }
 
 spec fn merged_link(first: Facts, second: Facts, a: PlaceId, b: PlaceId) -> Link? {
