@@ -1,5 +1,6 @@
 // Runs a checked program, and counts the records that it allocates.
 import ./bytecode { Code, Item, Layout, Routine }
+import ./meaning
 import ./syntax { Operator, Program }
 
 // This stops a runaway recursion before it takes all the memory.
@@ -142,6 +143,15 @@ fn Machine.pop_line(edit self, format: [Item]) -> Text {
 }
 
 fn calculate(operator: Operator, left: Int, right: Int) -> Int {
+  // The arithmetic that runs is the arithmetic that the optimizer's claims are about.
+  spec meant = meaning.operate(operator, :number(left), :number(right), 0)
+  claim if meant is :gives(:number(number), _) { succeeds and result == number }
+  claim if meant is :gives(:truth(truth), _) {
+    succeeds and result == if truth { 1 } else { 0 }
+  }
+
+  claim if meant is :stops(wanted, _) { fails fault and fault == wanted }
+
   if operator is :quotient | :remainder and right == 0 { fail Fault.division_by_zero }
   exact: Int? = match operator {
     :plus => left.checked_add(right)

@@ -1,4 +1,5 @@
 // The tree of a program. Every position is a byte offset in the source.
+import ./meaning { Era, World, does_no_harm, evaluate, inverted }
 
 pub type Type = int | bool | nil | text | record(Text)
 
@@ -98,12 +99,18 @@ pub fn local(name: Str) -> Expr { Expr(:local(name)) }
 pub fn set(name: Str, take value: Expr) -> Statement { :assign(local(name), value) }
 
 pub fn negation(condition: Expr) -> Expr {
+  // It has the opposite answer, makes the same calls, and stops the program in the same cases.
+  claim every world: World, era: Era {
+    evaluate(result, world, era).matches(inverted(evaluate(condition, world, era)))
+  }
+
   match condition.kind {
     :truth(truth) => Expr(:truth(not truth))
     :invert => condition.operands[0]
     :binary(:equal) => Expr(:binary(:unequal), condition.operands)
     :binary(:unequal) => Expr(:binary(:equal), condition.operands)
-    :binary(:both) => Expr(:binary(:either), condition.operands.map(operand => negation(operand)))
+    :binary(:both) =>
+      Expr(:binary(:either), [negation(condition.operands[0]), negation(condition.operands[1])])
     else => Expr(:invert, [condition])
   }
 }
@@ -127,12 +134,23 @@ pub fn Expr.contains(self, test: fn(Expr) -> Bool) -> Bool {
 
 // Says whether evaluating an expression can't print, change anything, allocate or stop the program.
 pub fn Expr.is_harmless(self) -> Bool {
-  not @contains(expr => match expr.kind {
-    :field(_) | :negate | :call(_) | :new(_, _) => true
-    :binary(:quotient | :remainder) => not (expr.operands[1].kind is :number(by) and by > 0)
-    :binary(operator) => operator.level > comparison_level
-    :number(_) | :truth(_) | :nil | :text(_) | :local(_) | :global(_) | :invert | :choice => false
-  })
+  claim if result { does_no_harm(self) }
+
+  is_safe = match @kind {
+    :field(_) | :negate | :call(_) | :new(_, _) => false
+    :binary(:quotient | :remainder) => @operands[1].kind is :number(by) and by > 0
+    :binary(operator) => operator.level <= comparison_level
+    :number(_) | :truth(_) | :nil | :text(_) | :local(_) | :global(_) | :invert | :choice => true
+  }
+
+  if not is_safe { return false }
+  for i, operand in @operands {
+    invariant every earlier in 0..i { does_no_harm(@operands[earlier]) }
+
+    if not operand.is_harmless() { return false }
+  }
+
+  true
 }
 
 fn Expr.walk(self, visit: fn(Expr)) {
