@@ -17,6 +17,11 @@ pub fn Locals.add(edit self, wanted: Str, take type: Type) -> Text {
   // A new variable never takes over one that the program already has.
   claim not (old @slots).has(result) and not @program.globals.has(result)
 
+  // It's taken from now on, so it's never given out twice.
+  claim every each: Text {
+    @slots.has(each) == (each == result or (old @slots).has(each))
+  }
+
   var name: Text = wanted
   while @slots.has(name) or @program.globals.has(name) {
     edit suffix = @suffixes.get_or_insert(wanted, 1)

@@ -19,9 +19,18 @@ pub data Place {
 pub type Places {
   pub readonly locals: Locals,
   pub readonly counter: Text,  // the variable that holds the last id that was given out
-  all: List<Place>,
-  roots: Map<Text, PlaceId>,
+  pub readonly all: List<Place>,
+  pub readonly roots: Map<Text, PlaceId>,
   spares: Map<Text, PlaceId>,  // for each record type
+}
+  claim every name, root in @roots { 0 <= root < @all.size and @all[root].variable == name }
+  claim every place in @all { place.leads_into(@all) }
+
+// Says whether each inner place exists, and keeps its real value in its field's variable.
+pub spec fn Place.leads_into(self, all: [Place]) -> Bool {
+  every field, inner in @inner {
+    0 <= inner < all.size and @fields.get(field) == all[inner].variable
+  }
 }
 
 pub fn Places.new(take locals: Locals) -> Places {
@@ -50,9 +59,21 @@ pub fn is_small(program: Program, record: Str) -> Bool {
 }
 
 fn Places.add(edit self, root: Str, variable: Str, record: Str) -> PlaceId {
+  claim 0 <= result < @all.size and @all[result].variable == variable
+  claim (old @all).size <= @all.size
+    and every i in 0..(old @all).size { identical(@all[i], (old @all)[i]) }
+  claim identical(@roots, old @roots)
+
   slots = copy @locals.program.records[record].fields
   var fields = Map<Text, Text>(), inner = Map<Text, PlaceId>()
   for field, slot in slots {
+    invariant (old @all).size <= @all.size
+      and every i in 0..(old @all).size { identical(@all[i], (old @all)[i]) }
+    invariant identical(@roots, old @roots)
+    invariant every name, place in inner {
+      not _rest.has(name) and 0 <= place < @all.size and fields.get(name) == @all[place].variable
+    }
+
     fields[field] = @locals.add("{variable}_{field}", slot.type)
     if slot.type is :record(held) and is_small(@locals.program, held) {
       inner[field] = @add(root, fields[field], held)
@@ -68,9 +89,21 @@ pub fn Places.get(self, place: PlaceId) -> read Place { @all[place] }
 
 // Returns the place that an expression reads, if it's one.
 pub fn Places.of(self, expr: Expr) -> PlaceId? {
+  claim result == @read_by(expr)
+
   match expr.kind {
     :local(name) => @roots.get(name)
     :field(name) => @all[try @of(expr.operands[0])].inner.get(name)
+    else => none
+  }
+}
+
+pub spec fn Places.read_by(self, expr: Expr) -> PlaceId? {
+  claim if result is some(place) { 0 <= place < @all.size }
+
+  match expr.kind {
+    :local(name) => @roots.get(name)
+    :field(name) if expr.operands.size > 0 => @all[try @read_by(expr.operands[0])].inner.get(name)
     else => none
   }
 }
