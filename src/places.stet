@@ -1,8 +1,10 @@
 // A place is a variable that holds a record, or a field of one that holds a small record, such as
 // `line.start`. Each has variables of its own that stand in for a record that hasn't been built.
+part places_meaning
+
 import ./facts { PlaceId }
 import ./locals { Locals }
-import ./syntax { Expr, Program, Statement }
+import ./syntax { Expr, Program, Slot, Statement }
 
 // Without a limit, records that each hold two of the next would need exponentially many variables.
 pub const max_inner_fields = 32
@@ -25,19 +27,23 @@ pub type Places {
 }
   claim every name, root in @roots { 0 <= root < @all.size and @all[root].variable == name }
   claim every place in @all { place.leads_into(@all) }
-
-// Says whether each inner place exists, and keeps its real value in its field's variable.
-pub spec fn Place.leads_into(self, all: [Place]) -> Bool {
-  every field, inner in @inner {
-    0 <= inner < all.size and @fields.get(field) == all[inner].variable
+  // No variable does two jobs, so setting one changes nothing else.
+  claim every a in 0..@all.size {
+    every b in 0..@all.size { @all[a].is_apart_from(@all[b], a == b) }
   }
-}
+  claim every place in @all { place.is_declared_in(@locals.slots) }
 
 pub fn Places.new(take locals: Locals) -> Places {
   original = copy locals.slots
   counter = locals.add("serial", :int)
   var places = Places { locals, counter, all: [], roots: Map(), spares: Map() }
   for name, slot in original {
+    invariant every each: Text {
+      if original.has(each) { places.locals.slots.has(each) }
+    }
+
+    invariant every place in places.all { place.is_new_to(original) }
+
     if slot.type is :record(record) { places.roots[name] = places.add(name, name, record) }
   }
 
@@ -59,17 +65,24 @@ pub fn is_small(program: Program, record: Str) -> Bool {
 }
 
 fn Places.add(edit self, root: Str, variable: Str, record: Str) -> PlaceId {
-  claim 0 <= result < @all.size and @all[result].variable == variable
-  claim (old @all).size <= @all.size
-    and every i in 0..(old @all).size { identical(@all[i], (old @all)[i]) }
-  claim identical(@roots, old @roots)
+  proved require @locals.slots.has(variable) and every place in @all { place.id != variable }
+
+  claim @grew_from(old self) and 0 <= result < @all.size and @all[result].variable == variable
 
   slots = copy @locals.program.records[record].fields
   var fields = Map<Text, Text>(), inner = Map<Text, PlaceId>()
   for field, slot in slots {
-    invariant (old @all).size <= @all.size
-      and every i in 0..(old @all).size { identical(@all[i], (old @all)[i]) }
-    invariant identical(@roots, old @roots)
+    invariant @grew_from(old self)
+    invariant every _, name in fields {
+      @locals.slots.has(name)
+        and not (old @locals.slots).has(name)
+        and every place in @all { place.avoids(name) }
+    }
+
+    invariant every a: Text, b: Text {
+      a == b or fields.get(a) is none or fields.get(a) != fields.get(b)
+    }
+
     invariant every name, place in inner {
       not _rest.has(name) and 0 <= place < @all.size and fields.get(name) == @all[place].variable
     }
@@ -94,16 +107,6 @@ pub fn Places.of(self, expr: Expr) -> PlaceId? {
   match expr.kind {
     :local(name) => @roots.get(name)
     :field(name) => @all[try @of(expr.operands[0])].inner.get(name)
-    else => none
-  }
-}
-
-pub spec fn Places.read_by(self, expr: Expr) -> PlaceId? {
-  claim if result is some(place) { 0 <= place < @all.size }
-
-  match expr.kind {
-    :local(name) => @roots.get(name)
-    :field(name) if expr.operands.size > 0 => @all[try @read_by(expr.operands[0])].inner.get(name)
     else => none
   }
 }
