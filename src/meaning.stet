@@ -1,6 +1,6 @@
 // What an expression means, as README.md tells it. Only claims use this.
 import ./machine { Fault }
-import ./syntax { Expr, Kind, Operator }
+import ./syntax { Expr, Kind, Operator, Statement }
 
 // A record that hasn't been built is known by its id. No new program ever holds such a value: it's
 // how the original sees that record.
@@ -8,7 +8,7 @@ pub type Value = number(Int) | truth(Bool) | nil | real(address: Int) | unbuilt(
 
 // Stands for the globals, the real records and the output, at one moment. The claims hold however
 // eras are numbered, so two runs that end in the same era have done the same things in order.
-pub type Era = Int
+pub type Era = u64
 
 pub type Outcome =
   | gives(Value, Era)
@@ -156,5 +156,28 @@ spec fn fitted(exact: Int, era: Era) -> Outcome {
     :gives(:number(exact), era)
   } else {
     :stops(:overflow, era)
+  }
+}
+
+pub spec data State { world: World, era: Era }
+
+// Runs statements that only set locals and branch. Returns none if they do anything else, or stop.
+pub spec fn execute(block: [Statement], start: State) -> State? {
+  if block.size == 0 { return start }
+  state = try execute(block[..block.size - 1], start)
+  match block[block.size - 1] {
+    :assign(target, expr) => {
+      :local(name) = target.kind else return none
+      :gives(value, era) = evaluate(expr, state.world, state.era) else return none
+      State {
+        world: World { ..state.world, locals: state.world.locals.with_entry(name, value) },
+        era,
+      }
+    }
+    :branch(condition, yes, no) => {
+      :gives(:truth(holds), era) = evaluate(condition, state.world, state.era) else return none
+      if holds { execute(yes, State { ..state, era }) } else { execute(no, State { ..state, era }) }
+    }
+    else => none
   }
 }

@@ -57,3 +57,19 @@ spec fn Places.grew_from(self, earlier: Places) -> Bool {
       if earlier.locals.slots.has(name) { @locals.slots.has(name) }
     }
 }
+
+// A field's variable belongs to just one place, and isn't any place's id.
+pub proof fn field_is_apart(places: Places, field: Text) {
+  spec all = places.all
+  claim every a in 0..all.size {
+    every b in 0..all.size {
+      if all[a].fields.get(field) is some(name) {
+        name != all[b].id and (a == b or all[b].fields.get(field) != name)
+      }
+    }
+  }
+
+  prove every place in all {
+    place.variable_for(field) == place.fields.get(field) and place.variable_for(none) == place.id
+  }
+}

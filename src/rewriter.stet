@@ -12,6 +12,7 @@ import ./places { Places }
 import ./reads { Reader }
 import ./syntax { Expr, Function, Program, Statement, local, set }
 import ./tidy
+import ./writes
 
 type Rewriter {
   places: Places,
@@ -202,23 +203,9 @@ fn Rewriter.store(edit self, target: Expr, field: Str, expr: Expr) {
       arm.assign(place, expr)
       arm.for_each_alias(owner, (edit same, alias) => same.copy_field(alias, owner, field))
     } else {
-      arm.store_plain(owner, field, expr)
+      arm.out.append(writes.change(arm.reader(), owner, field, arm.value(expr)))
     }
   })
-}
-
-// Sets a field that isn't a place. That changes no facts, so it skips the cost of `for_each_alias`.
-fn Rewriter.store_plain(edit self, owner: PlaceId, field: Str, expr: Expr) {
-  @out.push(set(@places.get(owner).fields[field], @value(expr)))
-  for alias in @facts.aliases(owner) {
-    is_same = @reader().have_same_id(alias, owner)
-    update = @captured((edit same) => same.copy_field(alias, owner, field))
-    if is_same.kind is :truth(true) {
-      @out.append(update)
-    } else {
-      @out.push(:branch(is_same, update, []))
-    }
-  }
 }
 
 fn Rewriter.store_in_real(edit self, target: Expr, expr: Expr, escape: Escape) {
