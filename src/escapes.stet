@@ -53,9 +53,19 @@ fn Rewriter.build(edit self, target: PlaceId, escape: Escape) {
   @split_on(target, (edit arm, is_dissolved) => if is_dissolved {
     for _, inner in place.inner { arm.build(inner, along_with(place.record, escape)) }
     values = place.fields.map((_, variable) => local(variable))
-    arm.out.push(set(place.variable, Expr(:new(place.record, place.fields.keys()), values)))
-    arm.for_each_alias(target, (edit same, alias) => same.assign_real(alias, local(place.variable)))
-    arm.out.push(set(place.id, Expr(:number(0))))
-    arm.facts.clear(target)
+    creation = Expr(:new(place.record, place.fields.keys()), values)
+    arm.out.append(writes.build(arm.reader(), target, creation))
+    arm.note_built(target)
   })
+}
+
+// The target is no longer dissolved, and nor are its aliases, in the runs where they shared its id.
+fn Rewriter.note_built(edit self, target: PlaceId) {
+  for alias in @facts.aliases(target) {
+    if_apart: Facts? = if @facts.link(alias, target) is :always { none } else { copy @facts }
+    @forget(alias)
+    if if_apart is some(facts) { @facts = @facts.merged(facts) }
+  }
+
+  @facts.clear(target)
 }

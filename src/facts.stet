@@ -60,6 +60,8 @@ pub fn Facts.aliases(self, place: PlaceId) -> List<PlaceId> {
     result.has(other) == (stored(@entries, place, other) is not none)
   }
 
+  claim not result.has(place) and every i, other in result { not result[i + 1..].has(other) }
+
   entry = @entries.get(place) else return []
   entry.links.keys().sorted()
 }

@@ -26,7 +26,7 @@ pub type Places {
   spares: Map<Text, PlaceId>,  // for each record type
 }
   claim every name, root in @roots { 0 <= root < @all.size and @all[root].variable == name }
-  claim every place in @all { place.leads_into(@all) }
+  claim every i, place in @all { place.leads_into(@all, i) }
   // No variable does two jobs, so setting one changes nothing else.
   claim every a in 0..@all.size {
     every b in 0..@all.size { @all[a].is_apart_from(@all[b], a == b) }
@@ -120,7 +120,16 @@ pub fn Places.for_each_variable(self, block: [Statement], visit: fn(PlaceId)) {
 
 // Returns a place and all the places inside it.
 pub fn Places.tree(self, place: PlaceId) -> List<PlaceId> {
-  [place] + @all[place].inner.values().flat_map(inner => @tree(inner))
+  claim result.has(place) and every each in result { @encloses(place, each) }
+
+  var tree: List<PlaceId> = [place]
+  for _, inner in @all[place].inner {
+    invariant tree.has(place) and every each in tree { @encloses(place, each) }
+
+    tree.append(@tree(inner))
+  }
+
+  tree
 }
 
 // Returns a place that the program doesn't name, in which to put a record together.

@@ -11,6 +11,15 @@ pub spec fn Places.read_by(self, expr: Expr) -> PlaceId? {
   }
 }
 
+// Says whether a place is the outer one, or is inside it.
+pub spec fn Places.encloses(self, outer: PlaceId, place: PlaceId) -> Bool {
+  decreases outer
+
+  0 <= outer < @all.size
+    and (place == outer
+      or any _, inner in @all[outer].inner { 0 <= inner < outer and @encloses(inner, place) })
+}
+
 // Returns the variable of a field, or with none, that of the id.
 pub spec fn Place.variable_for(self, part: Text?) -> Text? {
   if part is some(field) { @fields.get(field) } else { @id }
@@ -40,10 +49,11 @@ spec fn Place.avoids(self, name: Text) -> Bool {
   @id != name and every part: Text? { @variable_for(part) != name }
 }
 
-// Says whether each inner place exists, and keeps its real value in its field's variable.
-pub spec fn Place.leads_into(self, all: [Place]) -> Bool {
+// Says whether each inner place is one of the first `count`, and keeps its real value in its
+// field's variable.
+pub spec fn Place.leads_into(self, all: [Place], count: Int) -> Bool {
   every field, inner in @inner {
-    0 <= inner < all.size and @fields.get(field) == all[inner].variable
+    0 <= inner < min(count, all.size) and @fields.get(field) == all[inner].variable
   }
 }
 
@@ -72,4 +82,16 @@ pub proof fn field_is_apart(places: Places, field: Text) {
   prove every place in all {
     place.variable_for(field) == place.fields.get(field) and place.variable_for(none) == place.id
   }
+}
+
+// An id's variable belongs to just one place, and isn't any place's real value.
+pub proof fn ids_are_apart(places: Places) {
+  spec all = places.all
+  claim every a in 0..all.size {
+    every b in 0..all.size {
+      all[a].id != all[b].variable and (a == b or all[a].id != all[b].id)
+    }
+  }
+
+  prove every place in all { place.variable_for(none) == place.id }
 }

@@ -137,12 +137,9 @@ fn Rewriter.assign(edit self, target: PlaceId, expr: Expr) {
   }
 }
 
-fn Rewriter.assign_real(edit self, target: PlaceId, take value: Expr) {
-  @out.push(set(@places.get(target).variable, value))
-  for place in @places.tree(target) {
-    @out.push(set(@places.get(place).id, Expr(:number(0))))
-    @facts.clear(place)
-  }
+fn Rewriter.assign_real(edit self, target: PlaceId, value: Expr) {
+  @out.append(writes.real_assignment(@places, target, value))
+  @forget(target)
 }
 
 fn Rewriter.create(edit self, target: PlaceId, fields: [Text], new: Expr) {

@@ -1,5 +1,5 @@
-// Writes the statements that change a dissolved record. Each is repeated for every place that may
-// name the same record.
+// Writes the statements that change or build a dissolved record. Each is repeated for every place
+// that may name the same record.
 part writes_meaning
 
 import ./facts { PlaceId, id }
@@ -38,6 +38,99 @@ pub fn change(reader: Reader, owner: PlaceId, field: Str, value: Expr) -> List<S
 
     update = set(reader.places.get(alias).fields[field], local(variable))
     add_if_same(edit out, reader, alias, owner, [update])
+  }
+
+  out
+}
+
+// Turns a dissolved record into the real one that `creation` makes. Those inside it have been
+// built.
+pub fn build(reader: Reader, target: PlaceId, creation: Expr) -> List<Statement> {
+  // Just one record is made, and every name gets it. None keeps the id, so it isn't built again.
+  claim every scene: Scene, era: Era {
+    if reader.fits(scene)
+        and is_ready(reader.places, scene, target)
+        and evaluate(creation, scene.rewritten, era) is :gives(made, later) {
+      execute(result, State { world: scene.rewritten, era }) is some(after)
+        and after.era == later
+        and has_built(reader.places, scene, after.world, target, made, [])
+    }
+  }
+
+  proof places.ids_are_apart(reader.places)
+  place = reader.places.get(target)
+  var out: List<Statement> = [set(place.variable, creation)]
+  aliases = reader.facts.aliases(target)
+  for i, alias in aliases {
+    invariant every scene: Scene, era: Era {
+      if reader.fits(scene)
+          and is_ready(reader.places, scene, target)
+          and evaluate(creation, scene.rewritten, era) is :gives(made, later) {
+        execute(out, State { world: scene.rewritten, era }) is some(after)
+          and after.era == later
+          and after.world.local(place.variable) == made
+          and holds_id(reader.places, scene, after.world, target)
+          and has_built(reader.places, scene, after.world, target, made, aliases[i..] + [target])
+      }
+    }
+
+    update = real_assignment(reader.places, alias, local(place.variable))
+    spec waiting = aliases[i..] + [target]
+    spec rest = aliases[i + 1..] + [target]
+    prove every p: PlaceId { rest.has(p) == (waiting.has(p) and p != alias) }
+    prove every scene: Scene, state: State, made: Value {
+      if is_ready(reader.places, scene, target)
+          and has_built(reader.places, scene, state.world, target, made, waiting)
+          and state.world.local(place.variable) == made {
+        if id(scene.now, alias) == id(scene.now, target) {
+          execute(update, state) is some(after)
+            and after.era == state.era
+            and after.world.local(place.variable) == made
+            and has_built(reader.places, scene, after.world, target, made, rest)
+        } else {
+          has_built(reader.places, scene, state.world, target, made, rest)
+        }
+      }
+    } by {
+      if execute(update, state) is some(after) and id(scene.now, alias) == id(scene.now, target) {
+        one_more_name(
+          reader.places, scene, state.world, after.world, target, made, alias, waiting, rest,
+        )
+      }
+    }
+
+    add_if_same(edit out, reader, alias, target, update)
+  }
+
+  out.push(set(place.id, Expr(:number(0))))
+  out
+}
+
+// Gives a place nil or a real record.
+pub fn real_assignment(all: Places, target: PlaceId, value: Expr) -> List<Statement> {
+  claim every start: State {
+    if evaluate(value, start.world, start.era) is :gives(real, later) {
+      execute(result, start) is some(after)
+        and after.era == later
+        and has_assigned(all, start.world, after.world, target, real)
+        and after.world.local(all.all[target].id) == :number(0)
+    }
+  }
+
+  proof places.ids_are_apart(all)
+  var out: List<Statement> = [set(all.get(target).variable, value)]
+  tree = all.tree(target)
+  for i, place in tree {
+    invariant every start: State {
+      if evaluate(value, start.world, start.era) is :gives(real, later) {
+        execute(out, start) is some(after)
+          and after.era == later
+          and has_assigned(all, start.world, after.world, target, real)
+          and (tree[i..].has(target) or after.world.local(all.all[target].id) == :number(0))
+      }
+    }
+
+    out.push(set(all.get(place).id, Expr(:number(0))))
   }
 
   out
