@@ -1,5 +1,8 @@
 import ./checker
+import ./model
+import ./oddities
 import ./optimizer
+import ./samples
 
 fn explained(source: Str) -> Text {
   program = checker.read_program(source)
@@ -66,4 +69,40 @@ test "a record that one statement hands over twice is explained by the first tim
 
 test "a program with no new says so" {
   expect explained(`fn main() {}`) == "The program makes no records."
+}
+
+test "code after a loop that never ends, or behind a test that's decided, is never reached" {
+  source = `
+    record P {}
+    fn main() {
+      var p = new P {}
+      if p == nil { p = new P {} }
+      while true {}
+      p = new P {}
+    }
+    `
+  expect explained(source).lines()[1..]
+    == ["  3:11 new P: never built", "  4:21 new P: never reached", "  6:7 new P: never reached"]
+}
+
+// Checks the printed words against what became of each record in one run.
+fn check_words(source: Str, argument: Int) {
+  lines = explained(source).lines().map(line => line.trim())
+  index = scan.LineIndex(source)
+  for record in model.observe(checker.read_program(source), [argument]).records {
+    position = index.position(record.site)
+    heading = "{position.line}:{position.column} new {record.type}: "
+    at = lines.find_where(line => line.starts_with(heading)) else panic("each new is listed")
+    expect not lines[at].ends_with("never reached")
+    escape = record.escape else continue
+    reasons = lines[at + 1..].split_where(line => line[0].is_digit())[0]
+    expect not lines[at].ends_with("never built") and reasons.has(escape.reason(index))
+  }
+}
+
+test "the explanation of a random program is true of its run" {
+  for seed in 0..200 {
+    check_words(samples.program(seed), seed % 6)
+    check_words(oddities.program(seed), seed % 6)
+  }
 }

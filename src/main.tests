@@ -74,6 +74,14 @@ test "compare adds the counts of both programs" with scenarios {
   })
 }
 
+test "compare says so if both programs stop with the same error" with scenarios {
+  with_tool(() => {
+    compared = run_command("compare divide 0")
+    expect compared.exit_code == 0
+    expect compared.stdout.ends_with("same output (1 line), and then stopped: division by zero.\n")
+  })
+}
+
 test "a missing file, a mistake in it or the wrong numbers exit with 2" with scenarios {
   with_tool(() => {
     expect run_command("run x") == refused("\"x\": no such file or folder")

@@ -31,6 +31,7 @@ test "each mistake is reported where it is" {
   expect refusal(`fn f() { a = }`) == "13: expected a value"
   expect refusal(`fn f() { break }`) == "9: this isn't inside a loop"
   expect refusal(`fn f() { print("a) }`) == "15: this text has no closing quote"
+  expect refusal("fn f() \{ print(\"a\nb\") }") == "15: this text has no closing quote"
   expect refusal(`fn f() { print(1 2) }`) == "17: expected `,` or `)`"
   expect refusal(`fn f(a: int) { var a = 1 }`) == "19: `a` is already declared"
   expect refusal(`record R { a: int, a: int }`) == "19: `a` is already declared"

@@ -63,3 +63,13 @@ code=0
 [ "$code" = 4 ]
 [ ! -s out ]
 expect_text err 'nested more than 1000 deep'
+
+# Output that's lost is reported, by each command.
+if [ -w /dev/full ]; then
+  for command in 'rewrite -' 'compare - 10' 'run - 10'; do
+    code=0
+    "$PROGRAM" $command < "$shoreline" > /dev/full 2> err || code=$?
+    [ "$code" = 3 ]
+    expect_text err 'the output is incomplete'
+  done
+fi
