@@ -123,11 +123,7 @@ pub fn Places.tree(self, place: PlaceId) -> List<PlaceId> {
   claim result.has(place) and every each in result { @encloses(place, each) }
 
   var tree: List<PlaceId> = [place]
-  for _, inner in @all[place].inner {
-    invariant tree.has(place) and every each in tree { @encloses(place, each) }
-
-    tree.append(@tree(inner))
-  }
+  for _, inner in @all[place].inner { tree.append(@tree(inner)) }
 
   tree
 }

@@ -16,6 +16,7 @@ pub data Reader {
 // An expression that names a dissolved record becomes nil, and a `new` stays as it is. So the
 // caller has to build any record that the expression hands over first.
 pub fn Reader.value(self, expr: Expr) -> Expr {
+  // It gives the original's answer, makes the same calls, and stops the program in the same cases.
   claim every scene: Scene {
     if @fits(scene) { scene.translates(expr, result) }
   }
@@ -166,8 +167,8 @@ fn Reader.identity(self, left: Expr, right: Expr) -> Expr {
 
   same_value = equality(@value(left), @value(right))
   prove every scene: Scene, era: Era {
-    first = scene.content_of(@places.read_by(left)).id
-    second = scene.content_of(@places.read_by(right)).id
+    first = scene.id_of(@places, left)
+    second = scene.id_of(@places, right)
     if @fits(scene) {
       joined(evaluate(same_value, scene.rewritten, era), first == second)
         .matches(compared(left, right, scene.original, era))
@@ -180,8 +181,8 @@ fn Reader.identity(self, left: Expr, right: Expr) -> Expr {
       left,
       right,
       same_value,
-      scene.content_of(@places.read_by(left)).id,
-      scene.content_of(@places.read_by(right)).id,
+      scene.id_of(@places, left),
+      scene.id_of(@places, right),
       era,
     )
   }
@@ -196,10 +197,7 @@ fn Reader.identity(self, left: Expr, right: Expr) -> Expr {
 
   prove every scene: Scene {
     if @fits(scene) {
-      scene.answers(
-        same_id,
-        scene.content_of(@places.read_by(left)).id == scene.content_of(@places.read_by(right)).id,
-      )
+      scene.answers(same_id, scene.id_of(@places, left) == scene.id_of(@places, right))
     }
   }
 

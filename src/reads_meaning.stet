@@ -76,6 +76,8 @@ pub spec fn Scene.can_give(self, condition: Expr, holds: Bool) -> Bool {
   }
 }
 
+// The rest are terms and lemmas for the steps of the proofs.
+
 // Says whether a test in the new program does what `left == right` does in the original.
 spec fn Scene.compares(self, left: Expr, right: Expr, test: Expr) -> Bool {
   every era: Era {
@@ -114,6 +116,10 @@ spec fn Scene.content_of(self, place: PlaceId?) -> Content {
   if place is some(known) { content(@now, known) } else { Content {} }
 }
 
+spec fn Scene.id_of(self, places: Places, expr: Expr) -> Int {
+  @content_of(places.read_by(expr)).id
+}
+
 spec fn Scene.follows_places(self, places: Places, expr: Expr) -> Bool {
   held = @content_of(places.read_by(expr))
   @names(expr, held.id) and (held.id != 0 or not held.is_nil or @is_nil(expr))
@@ -136,6 +142,7 @@ proof fn places_are_followed(places: Places, expr: Expr) {
   if expr.operands.size > 0 { places_are_followed(places, expr.operands[0]) }
 }
 
+// The outcome of `a and b`, where a has this outcome and b just gives this answer.
 spec fn joined(outcome: Outcome, answer: Bool) -> Outcome {
   match outcome {
     :gives(:truth(truth), era) => :gives(:truth(truth and answer), era)
@@ -170,7 +177,6 @@ proof fn arguments_carry_over(scene: Scene, from: Expr, to: Expr, index: Int, er
   decreases from.operands.size - index
 
   if 0 <= index < from.operands.size {
-    prove scene.translates(from.operands[index], to.operands[index])
     if evaluate(from.operands[index], scene.original, era) is :gives(value, next) {
       arguments_carry_over(scene, from, to, index + 1, scene.original.outside.pass(value, next))
     }

@@ -37,6 +37,29 @@ pub fn change(reader: Reader, owner: PlaceId, field: Str, value: Expr) -> List<S
     }
 
     update = set(reader.places.get(alias).fields[field], local(variable))
+
+    // Neither id has changed, so the test of them still says whether this is the same record.
+    prove every scene: Scene, world: World, stored: Value {
+      if reader.fits(scene)
+          and has_changed(reader.places, scene, world, owner, field, stored, aliases[i..]) {
+        holds_id(reader.places, scene, world, alias)
+          and holds_id(reader.places, scene, world, owner)
+      }
+    }
+
+    // Copying a variable can't fail.
+    prove every state: State {
+      execute([update], state) is some(after)
+        and after.era == state.era
+        and identical(
+          after.world.locals,
+          state.world.locals.with_entry(
+            reader.places.all[alias].fields[field],
+            state.world.local(variable),
+          ),
+        )
+    }
+
     add_if_same(edit out, reader, alias, owner, [update])
   }
 

@@ -94,13 +94,7 @@ proof fn run_in_turn(first: [Statement], second: [Statement]) {
     }
   }
 
-  if second.size > 0 {
-    run_in_turn(first, second[..second.size - 1])
-    prove identical(
-      (first + second)[..first.size + second.size - 1],
-      first + second[..second.size - 1],
-    )
-  }
+  if second.size > 0 { run_in_turn(first, second[..second.size - 1]) }
 }
 
 // Giving the record to one more of its names leaves the others as they were.
@@ -127,7 +121,4 @@ proof fn one_more_name(
   }
 
   places.ids_are_apart(all)
-  prove every p in 0..all.all.size {
-    p == alias or after.local(all.all[p].id) == before.local(all.all[p].id)
-  }
 }
