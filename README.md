@@ -85,12 +85,32 @@ program, 3 if output was lost, and 4 if the rewrite failed one of the checks bel
 
 ## What's proved, checked and tested
 
-**Proved**
-- The analysis's bookkeeping. If what it knows about which names may or must share an unbuilt record
-  is true, it's still true after a `new`, an assignment, a test of a serial number or a meeting of
-  two paths, and its list of a record's other names misses none. That the rewriter tells it about the
-  right steps, and what it knows about nil, are only tested.
-- A variable that the optimizer adds never has the name of an existing variable or global.
+The proofs are about single steps of the rewrite. That the steps add up to a right program is only
+tested. src/meaning.stet says what an expression means to the proofs, whatever its calls do.
+
+**Proved of the code that's written**
+
+The first three suppose that, just before that code runs, the new variables stand for the original's
+records and what the analysis knows is true.
+- A rewritten expression gives the original's answer, makes the same calls and stops with the same
+  error. That includes `==` and `!=` on records, and reading a field through any name. It leaves out
+  an expression that hands over an unbuilt record, or picks one by `?:`. Earlier steps remove those.
+- A change to an unbuilt record's field reaches every name for the record, and no other variable. This
+  leaves out a field that holds a small record.
+- A build evaluates its `new` once, gives the result to every name for the record, and clears their
+  serial numbers, so the test that guards another build is false. Other records keep their numbers.
+  This supposes that the records inside it were built first.
+- A negated condition gives the opposite answer, with the same calls and errors.
+- A calculation that's judged safe to drop can't stop the program, make a call or allocate.
+
+**Proved of the rest**
+- The analysis's bookkeeping: which names may or must share an unbuilt record, which are otherwise nil,
+  and which `new` may have made each record. If that's true, it's still true after a `new`, an
+  assignment, a test of a serial number or a meeting of two paths. Its list of a record's other names
+  misses none, and its list of the `new`s has the right one.
+- A variable that the optimizer adds never has the name of an existing variable or global, and no two
+  fields or serial numbers share one.
+- The interpreter's `+ - * / %` and comparisons of ints are exact, or stop with the right error.
 - Given the results of two runs, `compare` gives counts exactly when they printed the same, ended
   the same way, and the new one allocated no more of any record type. Running them is only tested.
 
@@ -99,9 +119,16 @@ program, 3 if output was lost, and 4 if the rewrite failed one of the checks bel
 - `compare` runs that text and the original, on the numbers that you give, and compares them as above.
 
 **Only tested**
+
+Hand-written cases and 5,000 random programs run in both versions on a separate, plain interpreter,
+which watches how the original's records escape. 2,000 of them have random record types (empty,
+linked, or on either side of 32 fields), names that clash with the optimizer's, and extreme numbers.
 - That the rewrite as a whole is right: the same output and errors, the same answers to `==`, changes
-  seen through every name, and no more allocations. Hand-written cases and 3,000 random programs run
-  in both versions on a separate, plain interpreter.
-- That it builds nothing needlessly. That interpreter watches which of the original's records escape,
-  and a run of the new program that ends without an error has to allocate exactly that many.
-- That no record escapes whose `new` is explained as "never built".
+  seen through every name, and no more allocations of any type. So what the proofs suppose is tested,
+  and so are the other steps: moving parts of expressions into statements, creating and assigning
+  unbuilt records, choosing where to build and with which fields, carrying the analysis through
+  branches and loops, finding unused variables, and printing.
+- That it builds nothing needlessly. A run of the new program that ends without an error has to
+  allocate exactly as many records of each type as escaped.
+- That the explanation is true. The first way in which each record escaped is among its reasons, none
+  escapes that's "never built", and no `new` runs that's "never reached".
