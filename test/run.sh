@@ -40,6 +40,16 @@ expect_text out 'in all +4 +4$'
 repeat 20000 'var p# = p@ if n == @ { p# = new P { x: 0 } } p#.x = p#.x + 1 print(p#.x)' | compare_main
 expect_text out 'in all +2 +0$'
 
+# Handing over 300 names that may share a record takes a second or two, and not minutes.
+(
+  ulimit -t 20
+  {
+    repeat 300 'var p# = n == @ ? p@ : new P { x: # }'
+    repeat 300 'g = p#'
+  } | compare_main
+)
+expect_text out 'in all +300 +299$'
+
 # Loops that are nested deeply don't take exponential time.
 {
   repeat 100 'var p# = p@ var i@ = 0 while i@ < 1 { i@ = i@ + 1 p@ = new P { x: p#.x + 1 }'
