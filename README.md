@@ -106,8 +106,8 @@ records and what the analysis knows is true.
 **Proved of the rest**
 - The analysis's bookkeeping: which names may or must share an unbuilt record, which are otherwise nil,
   and which `new` may have made each record. If that's true, it's still true after a `new`, an
-  assignment, a test of a serial number or a meeting of two paths. Its list of a record's other names
-  misses none, and its list of the `new`s has the right one.
+  assignment, a build, a test of a serial number or a meeting of two paths. Its list of a record's
+  other names misses none, and its list of the `new`s has the right one.
 - A variable that the optimizer adds never has the name of an existing variable or global, and no two
   fields or serial numbers share one.
 - The interpreter's `+ - * / %` and comparisons of ints are exact, or stop with the right error.

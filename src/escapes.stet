@@ -61,11 +61,16 @@ fn Rewriter.build(edit self, target: PlaceId, escape: Escape) {
 
 // The target is no longer dissolved, and nor are its aliases, in the runs where they shared its id.
 fn Rewriter.note_built(edit self, target: PlaceId) {
+  // The places inside an alias keep their ids, but stand for nothing once it holds a real record.
   for alias in @facts.aliases(target) {
-    if_apart: Facts? = if @facts.link(alias, target) is :always { none } else { copy @facts }
-    @forget(alias)
-    if if_apart is some(facts) { @facts = @facts.merged(facts) }
+    for inner in @places.get(alias).inner.values() {
+      if @facts.link(alias, target) is :always {
+        @forget(inner)
+      } else {
+        for place in @places.tree(inner) { @facts.doubt(place) }
+      }
+    }
   }
 
-  @facts.clear(target)
+  @facts.build(target)
 }

@@ -11,9 +11,9 @@ pub type PlaceId = Int
 pub type Link = never_same | sometimes | always
 
 data Entry {
-  is_certain: Bool,
-  sites: Set<Size>,           // the position of each `new` that may have made the record
-  links: Map<PlaceId, Link>,  // A place that's left out is never the same.
+  is_certain: Bool = false,
+  sites: Set<Size> = Set(),           // the position of each `new` that may have made the record
+  links: Map<PlaceId, Link> = Map(),  // A place that's left out is never the same.
 }
 
 pub type Facts {
@@ -162,43 +162,98 @@ pub fn Facts.share(edit self, target: PlaceId, source: PlaceId) {
   }
 
   @clear(target)
-  spec cleared = @entries
   var entry = copy @entries.get(source) else return
   entry.links[source] = :always
-  prove every a: PlaceId {
-    entry.links.get(a) == if a == source { some(Link.always) } else { stored(cleared, source, a) }
+  @insert(target, entry, @is_hollow(source))
+}
+
+// The target either gets the source's id or keeps its own. That's what merging the two outcomes
+// would say, but this doesn't visit every pair of places.
+pub fn Facts.may_share(edit self, target: PlaceId, source: PlaceId) {
+  require target != source
+
+  claim every before: Snapshot, after: Snapshot {
+    if (old self).describe(before)
+        and changes_only(before, after, target)
+        and (content(after, target) == content(before, source)
+          or content(after, target) == content(before, target)) {
+      @describe(after)
+    }
   }
 
-  for other, link in entry.links {
-    invariant not @entries.has(target) and keeps_others(old @entries, @entries, target)
-    invariant every a: PlaceId, b: PlaceId {
-      stored(@entries, a, b)
-        == if b == target and not _rest.has(a) { entry.links.get(a) } else { stored(cleared, a, b) }
+  if not @entries.has(target) and not @entries.has(source) { return @clear(target) }
+  var links = Map<PlaceId, Link>()
+  others = @aliases(target) + @aliases(source) + [source]
+  for i, other in others {
+    invariant every a: PlaceId {
+      links.get(a)
+        == if others[..i].has(a) and a != target and @entries.has(a) {
+          some(either(@link(target, a), @link(source, a)))
+        } else {
+          none
+        }
     }
 
-    @entries[other].links[target] = link
+    if other != target and @entries.has(other) {
+      links[other] = either(@link(target, other), @link(source, other))
+    }
   }
 
-  spec links = entry.links
-  @entries[target] = entry
-  prove keeps_others(old @entries, @entries, target)
-    and certainty(@entries, target) == certainty(old @entries, source)
-  prove every site: Size {
-    has_site(@entries, target, site) == has_site(old @entries, source, site)
+  is_certain = @is_dissolved(target) and @is_dissolved(source)
+  is_hollow = @is_hollow(target) and @is_hollow(source)
+  sites = Set.of(@sites(target) + @sites(source))
+  @clear(target)
+  @insert(target, Entry { is_certain, sites, links }, is_hollow)
+}
+
+// Returns the link between two places that may be the same, if one of these links holds.
+fn either(first: Link, second: Link) -> Link {
+  if first is :always and second is :always { :always } else { :sometimes }
+}
+
+// Gives a place that has been cleared an entry, and links the others back to it.
+fn Facts.insert(edit self, place: PlaceId, take entry: Entry, is_hollow: Bool) {
+  proved require not @entries.has(place) and not entry.links.has(place)
+  proved require every a: PlaceId { entry.links.get(a) is not some(:never_same) }
+  proved require every a: PlaceId { not entry.links.has(a) or @entries.has(a) }
+
+  claim keeps_others(old @entries, @entries, place)
+  claim certainty(@entries, place) == some((old entry).is_certain)
+  claim every site: Size {
+    has_site(@entries, place, site) == (old entry).sites.has(site)
   }
 
-  prove every a: PlaceId, b: PlaceId {
+  claim every a: PlaceId {
+    @is_hollow(a) == ((a == place and is_hollow) or (old self).is_hollow(a))
+  }
+
+  claim every a: PlaceId, b: PlaceId {
     stored(@entries, a, b)
-      == if a == target {
-        links.get(b)
-      } else if b == target {
-        links.get(a)
+      == if a == place {
+        (old entry).links.get(b)
+      } else if b == place {
+        (old entry).links.get(a)
       } else {
-        stored(cleared, a, b)
+        stored(old @entries, a, b)
       }
   }
 
-  if @hollow.has(source) { @hollow.add(target) }
+  for other, link in entry.links {
+    invariant not @entries.has(place) and keeps_others(old @entries, @entries, place)
+    invariant every a: PlaceId, b: PlaceId {
+      stored(@entries, a, b)
+        == if b == place and not _rest.has(a) {
+          entry.links.get(a)
+        } else {
+          stored(old @entries, a, b)
+        }
+    }
+
+    @entries[other].links[place] = link
+  }
+
+  @entries[place] = entry
+  if is_hollow { @hollow.add(place) }
 }
 
 // The place's id has been tested.
@@ -221,6 +276,51 @@ fn Facts.confirm(edit self, place: PlaceId) {
 
   @entries[place].is_certain = true
   @hollow.add(place)
+}
+
+// The place's record is built, so each place that had its id now has 0.
+pub fn Facts.build(edit self, place: PlaceId) {
+  claim every before: Snapshot, after: Snapshot {
+    if (old self).describe(before) and builds(before, after, place) { @describe(after) }
+  }
+
+  // Places with equal ids still have equal ids, so every link stays.
+  names = @aliases(place) + [place]
+  for i, name in names {
+    invariant every now: Snapshot {
+      if (old self).describe(now) { @describe(now) }
+    }
+
+    invariant every each in names[..i] { not @is_dissolved(each) and not @is_hollow(each) }
+
+    @doubt(name)
+  }
+
+  @assume(place, false)
+}
+
+// The place may not be dissolved, and may then hold anything.
+pub fn Facts.doubt(edit self, place: PlaceId) {
+  claim every before: Snapshot, after: Snapshot {
+    if (old self).describe(before)
+        and changes_only(before, after, place)
+        and content(after, place)
+          == Content { ..content(before, place), is_nil: content(after, place).is_nil } {
+      @describe(after)
+    }
+  }
+
+  claim keeps_others(old @entries, @entries, place)
+  claim @entries.has(place) == (old @entries).has(place) and not @is_dissolved(place)
+  claim every site: Size {
+    has_site(@entries, place, site) == has_site(old @entries, place, site)
+  }
+
+  claim every a: PlaceId { @is_hollow(a) == (a != place and (old self).is_hollow(a)) }
+  claim every a: PlaceId, b: PlaceId { stored(@entries, a, b) == stored(old @entries, a, b) }
+
+  if edit @entries.get(place) is some(entry) { entry.is_certain = false }
+  @hollow.swap_remove(place)
 }
 
 // Returns what holds where two paths meet.
@@ -262,20 +362,18 @@ fn merged_entry(first: Facts, second: Facts, place: PlaceId) -> Entry {
       == (has_site(first.entries, place, site) or has_site(second.entries, place, site))
   }
 
-  var links = Map<PlaceId, Link>()
-  aliases = first.aliases(place) + second.aliases(place)
-  for i, alias in aliases {
-    invariant every b: PlaceId {
-      links.get(b) == if aliases[..i].has(b) { merged_link(first, second, place, b) } else { none }
-    }
-
-    is_always = first.link(place, alias) is :always and second.link(place, alias) is :always
-    links[alias] = if is_always { :always } else { :sometimes }
+  // This runs for each place at each branch, so it starts from a copy and looks up little.
+  var entry = copy first.entries.get(place) else Entry {}
+  entry.is_certain = first.is_dissolved(place) and second.is_dissolved(place)
+  for alias, edit link in entry.links {
+    if link is :always { link = either(link, second.link(place, alias)) }
   }
 
-  Entry {
-    is_certain: first.is_dissolved(place) and second.is_dissolved(place),
-    sites: Set.of(first.sites(place) + second.sites(place)),
-    links,
+  other = second.entries.get(place) else return entry
+  for alias, link in other.links {
+    if not entry.links.has(alias) { entry.links[alias] = either(first.link(place, alias), link) }
   }
+
+  entry.sites.add_all(other.sites)
+  entry
 }

@@ -1,5 +1,12 @@
 type Few = Int where 0 <= it <= 3
-type Step = create(Few) | clear(Few) | share(Few, Few) | test_id(Few)
+
+type Step =
+  | create(Few)
+  | clear(Few)
+  | share(Few, Few)
+  | may_share(Few, Few, does: Bool)
+  | build(Few)
+  | test_id(Few)
 
 // Takes the steps both in the facts and in a run's real ids.
 fn take_steps(edit facts: Facts, edit ids: List<Int>, steps: [Step]) {
@@ -16,6 +23,19 @@ fn take_steps(edit facts: Facts, edit ids: List<Int>, steps: [Step]) {
       :share(target, source) => if target != source {
         facts.share(target, source)
         ids[target] = ids[source]
+      }
+      :may_share(target, source, does) => if target != source {
+        var shared = copy facts
+        shared.share(target, source)
+        wanted = facts.merged(shared)
+        facts.may_share(target, source)
+        expect facts.entries == wanted.entries
+        if does { ids[target] = ids[source] }
+      }
+      :build(place) => if ids[place] != 0 {
+        facts.build(place)
+        built = ids[place]
+        ids = ids.map(id => if id == built { 0 } else { id })
       }
       :test_id(place) => facts.assume(place, ids[place] != 0)
     }

@@ -51,6 +51,17 @@ spec fn changes_only(before: Snapshot, after: Snapshot, place: PlaceId) -> Bool 
   }
 }
 
+// Says whether each name for a place's dissolved record has lost its id, and nothing else changed.
+spec fn builds(before: Snapshot, after: Snapshot, place: PlaceId) -> Bool {
+  id(before, place) != 0 and every other: PlaceId {
+    if id(before, other) == id(before, place) {
+      id(after, other) == 0
+    } else {
+      content(after, other) == content(before, other)
+    }
+  }
+}
+
 // The rest are terms for the steps of the proofs.
 
 spec fn stored(entries: Map<PlaceId, Entry>, a: PlaceId, b: PlaceId) -> Link? {

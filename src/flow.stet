@@ -57,15 +57,6 @@ fn Rewriter.learn(edit self, condition: Expr, holds: Bool) {
   for place in revealed { @facts.assume(place, true) }
 }
 
-// Adds code that runs for each other place that names a dissolved place's record.
-fn Rewriter.for_each_alias(edit self, place: PlaceId, write: fn(edit Rewriter, PlaceId)) {
-  for alias in @facts.aliases(place) {
-    @split(@reader().have_same_id(alias, place), (edit arm, is_same) => if is_same {
-      write(edit arm, alias)
-    })
-  }
-}
-
 fn Rewriter.jump(edit self, statement: Statement) {
   @out.push(statement)
   facts = @suspend()

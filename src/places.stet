@@ -128,6 +128,12 @@ pub fn Places.tree(self, place: PlaceId) -> List<PlaceId> {
   tree
 }
 
+// Pairs two places of one record type, and then the places inside them.
+pub fn Places.side_by_side(self, first: PlaceId, second: PlaceId) -> List<(PlaceId, PlaceId)> {
+  (left, right) = (@tree(first), @tree(second))
+  List.filled_by(left.size, i => (left[i], right[i]))
+}
+
 // Returns a place that the program doesn't name, in which to put a record together.
 pub fn Places.spare(edit self, record: Str) -> PlaceId {
   if @spares.get(record) is some(place) { return place }

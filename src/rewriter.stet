@@ -164,25 +164,44 @@ fn Rewriter.create(edit self, target: PlaceId, fields: [Text], new: Expr) {
   @fate(new.at).is_dissolved = true
 }
 
-// Makes the target name what the source names. `real` is the source's real value, which is needed
-// if a record on the way to it may be real.
+// Makes the target name what the source names.
 fn Rewriter.share(edit self, target: PlaceId, source: PlaceId, real: Expr? = none) {
-  (to, from) = (copy @places.get(target), copy @places.get(source))
-  value = if @facts.is_dissolved(source) { Expr(:nil) } else { real else local(from.variable) }
   if target == source { return }
-  if not @facts.may_be_dissolved(source) { return @assign_real(target, value) }
-
-  @out.push(set(to.variable, value))
-  @out.push(set(to.id, local(from.id)))
-  @facts.share(target, source)
-  for field, _ in to.fields { @copy_field(target, source, field) }
+  @out.append(@copying(target, source, real))
+  for (to, from) in @places.side_by_side(target, source) { @facts.share(to, from) }
 }
 
-fn Rewriter.copy_field(edit self, target: PlaceId, source: PlaceId, field: Str) {
-  if @places.get(target).inner.get(field) is some(inner) {
-    @share(inner, @places.get(source).inner[field])
-  } else {
-    @out.push(set(@places.get(target).fields[field], local(@places.get(source).fields[field])))
+// Returns the statements that copy one place to another. `real` is the source's real value, which
+// is needed if a record on the way to it may be real.
+fn Rewriter.copying(self, target: PlaceId, source: PlaceId, real: Expr? = none) -> List<Statement> {
+  (to, from) = (@places.get(target), @places.get(source))
+  value = if @facts.is_dissolved(source) { Expr(:nil) } else { real else local(from.variable) }
+  if not @facts.may_be_dissolved(source) { return writes.real_assignment(@places, target, value) }
+
+  var out: List<Statement> = [set(to.variable, value), set(to.id, local(from.id))]
+  for field, variable in to.fields {
+    if to.inner.get(field) is some(inner) {
+      out.append(@copying(inner, from.inner[field]))
+    } else {
+      out.push(set(variable, local(from.fields[field])))
+    }
+  }
+
+  out
+}
+
+// Copies a field that's a place to each other name for the owner's dissolved record. A `split` for
+// each name would copy and merge all the facts each time.
+fn Rewriter.copy_to_aliases(edit self, owner: PlaceId, field: Str) {
+  source = @places.get(owner).inner[field]
+  for alias in @facts.aliases(owner) {
+    target = @places.get(alias).inner[field]
+    if @facts.link(alias, owner) is :always {
+      @share(target, source)
+    } else {
+      @out.push(:branch(@reader().have_same_id(alias, owner), @copying(target, source), []))
+      for (to, from) in @places.side_by_side(target, source) { @facts.may_share(to, from) }
+    }
   }
 }
 
@@ -198,7 +217,7 @@ fn Rewriter.store(edit self, target: Expr, field: Str, expr: Expr) {
     if not is_dissolved { return arm.store_in_real(target, expr, escape) }
     if inner is some(place) {
       arm.assign(place, expr)
-      arm.for_each_alias(owner, (edit same, alias) => same.copy_field(alias, owner, field))
+      arm.copy_to_aliases(owner, field)
     } else {
       arm.out.append(writes.change(arm.reader(), owner, field, arm.value(expr)))
     }
