@@ -85,6 +85,19 @@ test "code after a loop that never ends, or behind a test that's decided, is nev
     == ["  3:11 new P: never built", "  4:21 new P: never reached", "  6:7 new P: never reached"]
 }
 
+test "the body of a loop whose test is decided to be false is never reached" {
+  source = `
+    record P {}
+    global kept: P
+    fn main() {
+      var p = new P {}
+      while p == nil { kept = new P {} }
+    }
+    `
+  expect explained(source).lines()[1..]
+    == ["  4:11 new P: never built", "  5:27 new P: never reached"]
+}
+
 // Checks the printed words against what became of each record in one run.
 fn check_words(source: Str, argument: Int) {
   lines = explained(source).lines().map(line => line.trim())
