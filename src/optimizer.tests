@@ -177,6 +177,37 @@ test "a test against nil is trusted only as far as it goes" {
   for n in 0..4 { expect allocations(body, n) == 0 }
 }
 
+// Each comes out the same in every run, for a Point `p` that was just made.
+const decided: List<Text> = [
+  "true",
+  "false",
+  "p == nil",
+  "nil != p",
+  "p == p",
+  "p != p",
+  "p == kept",
+  "new Point \{ x: 1, y: 2 } == p",
+]
+
+test "behind a test that's decided, code is kept and explained just if it runs" {
+  condition = decided[each(0..decided.size)]
+  store = `kept = new Point { x: 77, y: 0 }`
+  guarded: Text = each(
+    "if {condition} \{ {store} }",
+    "if {condition} \{} else \{ {store} }",
+    "if {condition} \{ return } {store}",
+    "while {condition} \{ {store} break }",
+    "while {condition} \{ return } {store}",
+    "while n > 0 \{ n = n - 1 while {condition} \{ {store} return } }",
+    "kept = {condition} ? new Point \{ x: 77, y: 0 } : nil",
+  )
+  body = "var p = new Point \{ x: 1, y: 2 } {guarded}"
+  program = checker.read_program(with_main(body))
+  made = Set.of(model.observe(program, [2]).records.map(record => record.site))
+  expect Set.of(optimize(program).fates.keys()) == made
+  expect rewritten(body).contains("77") == (allocations(body, 2) == 1)
+}
+
 test "only a record whose id is tested is counted" {
   body = `var p = new Point { x: 1, y: 2 } var q = new Point { x: 3, y: 4 } if n > 0 { keep(p) } print(p.x, q.x)`
   expect rewritten(body).count("serial = serial + 1") == 1
