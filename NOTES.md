@@ -22,7 +22,8 @@
 - A statement's records are built just before it runs. So one that stops partway with an error may
   have built a record that it never handed over, which is the one exception to rule 5.
 - The explanation covers every run, so it can list an escape that no run reaches. It says "never
-  reached" of code after a jump, or behind a test that the optimizer decided, and drops that code.
+  reached" of code after a jump, or in an `if` or `while` whose whole test the optimizer decided, and
+  drops that code. It doesn't work out arithmetic, `not`, `and` or `or`, so `if false and n > 0` stays.
 - The new program keeps the original's names, but not its comments or layout. A function with no
   `new` is otherwise unchanged.
 - A calculation that could stop the program stays, even if its field is never read.

@@ -73,6 +73,7 @@ fn Rewriter.repeat(edit self, condition: Expr, body: [Statement], at: Size) {
     @resume(head)
     prelude = @captured((edit top) => top.build_within(condition))
     test = @value(condition)
+    if test.kind is :truth(false) { return @out.append(prelude) }
     @loops.push(LoopExits { breaks: if test.kind is :truth(true) { none } else { @facts } })
     @learn(condition, true)
     rewritten = @captured((edit inside) => inside.block(body))
