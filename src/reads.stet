@@ -176,6 +176,8 @@ fn Reader.identity(self, left: Expr, right: Expr) -> Expr {
   } by {
     places_are_followed(@places, left)
     places_are_followed(@places, right)
+
+    // An unbuilt record's real value is nil, so only its id tells it from nil or from another.
     values_and_ids(
       scene,
       left,
