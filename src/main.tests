@@ -59,6 +59,28 @@ test "rewrite prints the new program and its explanation, which can be run" with
   })
 }
 
+const shoreline: [u8] = embed "../examples/shoreline.rec"
+
+// A thorough run also tries damaged copies of this sample.
+test "rewrite explains each record of a full-size program" with scenarios {
+  with_tool(() => {
+    rewritten = run_command("rewrite -", input: shoreline.utf8() else panic("it's a text"))
+    expect rewritten.exit_code == 0
+    expect rewritten.stdout.ends_with("""
+      // Records, by their line and column in the original
+      //   23:13 new Marker: built at once, since it's
+      //       stored in the global `markers` on line 23
+      //   27:15 new Point: built only if it's
+      //       passed to `plant_marker` on line 46
+      //   36:40 new Point: built only if it's
+      //       passed to `plant_marker` on line 46
+      //   37:19 new Stretch: never built
+      //   38:15 new Point: never built
+
+      """)
+  })
+}
+
 test "compare adds the counts of both programs" with scenarios {
   counts = """
 
