@@ -2,9 +2,14 @@
 
 ## Open questions about the spec
 - **Is every call "handed elsewhere"?** Here it is. A record that's passed to a function, or returned
-  from one, is built, even if the function only reads it. Nothing is inlined.
+  from one, is built, even if the function only reads it. Nothing is inlined, so a loop that calls
+  `distance(a, b)` on its points saves none of them.
 - **Is a record "stored" when it's put in another short-lived record?** Here a small one isn't: a Point
   inside a dissolved Segment stays dissolved. A linked or very large one is.
+- **How many names may share a record?** Here there's no limit, and nothing is built early to save
+  work. But each change or build is repeated for every such name, so 300 of them can turn 600 lines
+  into 230,000. The time grows faster still: 400 take seconds, and 1,000 can take most of a minute. A
+  loop whose `if`s pass records along 200 names takes over 10 s, and 16 times that for twice as many.
 - **The spec doesn't give the language.** README.md defines it.
 
 ## Rules that must always hold

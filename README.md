@@ -91,7 +91,9 @@ tested. src/meaning.stet says what an expression means to the proofs, whatever i
 **Proved of the code that's written**
 
 The first three suppose that, just before that code runs, the new variables stand for the original's
-records and what the analysis knows is true.
+records and what the analysis knows is true. A real run keeps that only for the variables that it
+will still read: the others go stale, and a last step removes the assignments to them. That this does
+no harm is only tested.
 - A rewritten expression gives the original's answer, makes the same calls and stops with the same
   error. That includes `==` and `!=` on records, and reading a field through any name. It leaves out
   an expression that hands over an unbuilt record, or picks one by `?:`. Earlier steps remove those.
@@ -124,11 +126,14 @@ Hand-written cases and 5,000 random programs run in both versions on a separate,
 which watches how the original's records escape. 2,000 of them have random record types (empty,
 linked, or on either side of 32 fields), names that clash with the optimizer's, and extreme numbers.
 - That the rewrite as a whole is right: the same output and errors, the same answers to `==`, changes
-  seen through every name, and no more allocations of any type. So what the proofs suppose is tested,
-  and so are the other steps: moving parts of expressions into statements, creating and assigning
+  seen through every name, and no more allocations of any type. Nothing else checks what the proofs
+  suppose, or the other steps: moving parts of expressions into statements, creating and assigning
   unbuilt records, choosing where to build and with which fields, carrying the analysis through
-  branches and loops, finding unused variables, and printing.
+  branches, loops and records inside records, finding unused variables, and printing.
 - That it builds nothing needlessly. A run of the new program that ends without an error has to
   allocate exactly as many records of each type as escaped.
 - That the explanation is true. The first way in which each record escaped is among its reasons, none
   escapes that's "never built", and no `new` runs that's "never reached".
+
+test/crowds.sh checks that each kind of statement is rewritten in seconds when 120 names may all share
+their records.
