@@ -7,6 +7,7 @@ a real record.
     stet build -o tmp/dissolve
     tmp/dissolve rewrite examples/rare.rec               # the new program, and why its records remain
     tmp/dissolve compare examples/shoreline.rec 1000000  # that, and both versions' allocations
+    tmp/dissolve count examples/shoreline.rec 1000000    # only the allocations
     tmp/dissolve run examples/shoreline.rec 1000         # just run a program
 
 The numbers are the arguments of the program's `main`, and `-` as the file reads standard input. The

@@ -7,7 +7,7 @@ import scan
 import system
 import ./checker
 import ./comparison { Run }
-import ./fates
+import ./fates { Fates }
 import ./machine
 import ./optimizer
 import ./printer
@@ -18,7 +18,8 @@ type Command =
   | rewrite(file: cli.FileOrDash)  // print the new program, and explain its records
   // do that, then run both and count allocations
   | compare(file: cli.FileOrDash, numbers: List<Int>)
-  | run(file: cli.FileOrDash, numbers: List<Int>)  // run a program as it's written
+  | count(file: cli.FileOrDash, numbers: List<Int>)  // compare, but print only the counts
+  | run(file: cli.FileOrDash, numbers: List<Int>)    // run a program as it's written
 
 Command is cli.Cli
 
@@ -61,40 +62,56 @@ fn run(source: Source, numbers: [Int]) {
   })
 }
 
-// Prints lines as comments, so that all of the output is still a program.
-fn print_comments(lines: [Text]) {
-  io.write_stdout("\n" + lines.map(line => "// {line}\n").join(""))
-}
+// Turns lines into comments, so that all of the output is still a program.
+fn comments(lines: [Text]) -> Text { lines.map(line => "// {line}\n").join("") }
 
-// Prints the new program and its explanation. Returns that program as it's read from the printed
-// text.
-fn rewrite(source: Source) -> Program {
+// The new program's text, the program that's read back from it, and what became of each `new`.
+data Rewritten { text: Text, program: Program, fates: Fates }
+
+fn rewrite(source: Source) -> Rewritten {
   optimized = optimizer.optimize(source.program)
   text = printer.print(optimized.program)
   program = checker.read_program(text) catch e {
     fail Failure.bad_rewrite("the new program can't be read back: {e.message}")
   }
 
-  io.write_stdout(text)
-  print_comments(fates.explain(source.text, source.program, optimized.fates))
-  program
+  Rewritten { text, program, fates: optimized.fates }
+}
+
+// Prints the new program and its explanation, and returns that program.
+fn show_rewrite(source: Source) -> Program {
+  rewritten = rewrite(source)
+  io.write_stdout(rewritten.text)
+  io.write_stdout("\n" + comments(fates.explain(source.text, source.program, rewritten.fates)))
+  rewritten.program
+}
+
+// Runs both programs, and returns their counts as comments.
+fn counts(original: Program, rewritten: Program, numbers: [Int]) -> Text {
+  after = Run.of(rewritten, numbers)
+  before = Run.of(original, numbers)
+  lines = comparison.compare(original.records.keys(), before, after) catch difference {
+    fail Failure.bad_rewrite("this is a bug: {difference.message}")
+  }
+
+  comments(lines)
 }
 
 fn compare(source: Source, numbers: [Int]) {
   check_arguments(source.program, numbers)
-  after = Run.of(rewrite(source), numbers)
-  before = Run.of(source.program, numbers)
-  counts = comparison.compare(source.program.records.keys(), before, after) catch difference {
-    fail Failure.bad_rewrite("this is a bug: {difference.message}")
-  }
+  io.write_stdout("\n" + counts(source.program, show_rewrite(source), numbers))
+}
 
-  print_comments(counts)
+fn count(source: Source, numbers: [Int]) {
+  check_arguments(source.program, numbers)
+  io.write_stdout(counts(source.program, rewrite(source).program, numbers))
 }
 
 fn obey(command: Command) {
   match command {
-    :rewrite(file) => _ = rewrite(load(file))
+    :rewrite(file) => _ = show_rewrite(load(file))
     :compare(file, numbers) => compare(load(file), numbers)
+    :count(file, numbers) => count(load(file), numbers)
     :run(file, numbers) => run(load(file), numbers)
   }
 }

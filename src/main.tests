@@ -104,6 +104,17 @@ test "compare says so if both programs stop with the same error" with scenarios 
   })
 }
 
+test "count prints just the end of what compare prints, and has its errors" with scenarios {
+  with_tool(() => {
+    for arguments in ["rare 3", "rare 10", "divide 0", "rare", "x 1", "-"] {
+      compared = run_command("compare {arguments}", input: "oops")
+      start = compared.stdout.find_bytes("// Allocations") else compared.stdout.size
+      expect run_command("count {arguments}", input: "oops")
+        == CommandResult { ..compared, stdout: compared.stdout[start..] }
+    }
+  })
+}
+
 test "a missing file, a mistake in it or the wrong numbers exit with 2" with scenarios {
   with_tool(() => {
     expect run_command("run x") == refused("\"x\": no such file or folder")

@@ -76,7 +76,7 @@ expect_text err 'nested more than 1000 deep'
 
 # Output that's lost is reported, by each command.
 if [ -w /dev/full ]; then
-  for command in 'rewrite -' 'compare - 10' 'run - 10'; do
+  for command in 'rewrite -' 'compare - 10' 'count - 10' 'run - 10'; do
     code=0
     "$PROGRAM" $command < "$shoreline" > /dev/full 2> err || code=$?
     [ "$code" = 3 ]
