@@ -181,3 +181,18 @@ pub fn for_each_expr(block: [Statement], visit: fn(Expr)) {
     }
   }
 }
+
+// Calls `visit` on each statement in a block, at any depth.
+pub fn for_each_statement(block: [Statement], visit: fn(Statement)) {
+  for statement in block {
+    visit(statement)
+    match statement {
+      :branch(_, yes, no) => {
+        for_each_statement(yes, visit)
+        for_each_statement(no, visit)
+      }
+      :repeat(_, body, _) => for_each_statement(body, visit)
+      :assign(_, _) | :call(_) | :print(_) | :break_loop | :continue_loop | :leave(_, _) => {}
+    }
+  }
+}
