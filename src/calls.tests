@@ -1,4 +1,6 @@
 import ./checker
+import ./model
+import ./samples
 
 // Returns the extent of `f`.
 fn extent_in(functions: Str) -> Extent {
@@ -40,4 +42,23 @@ test "a function that can reach a recursion is never small, whatever its size" {
   expect extent_in("fn f() \{ g() h() } fn g() \{ {"two() ".repeat(50)} } fn h() \{ h() }")
     == :recursive
   expect extent_in(`fn f() {} fn g() { f() g() }`) == :small(0)
+}
+
+test "random functions have the sizes that the model gives, and are of every kind" {
+  var kinds = Map<Text, Int>()
+  for seed in 0..200 {
+    program = checker.read_program(samples.program_with_calls(seed))
+    for name, found in survey(program).extents {
+      (wanted, kind): (Extent, Text) = match model.size_of(program, name) {
+        some(size) if size <= 100 => (:small(size), "small")
+        some(_) => (:too_large, "too large")
+        none => (:recursive, "recursive")
+      }
+
+      expect found == wanted
+      if name.starts_with("f") or name == "work" { kinds.increment(kind) }
+    }
+  }
+
+  expect kinds["small"] > 400 and kinds["too large"] > 50 and kinds["recursive"] == 100
 }

@@ -55,6 +55,25 @@ pub fn field_count(program: Program, type: Str, outer: [Text] = []) -> Int? {
   count
 }
 
+// Counts a function's statements, and those of the function that's named by each call in it. One
+// that can reach a recursion has no size.
+pub fn size_of(program: Program, function: Str, outer: [Text] = []) -> Int? {
+  if outer.has(function) { return none }
+  body = program.functions[function].body
+  var size = statement_count(body), called = List<Text>()
+  syntax.for_each_expr(body, expr => if expr.kind is :call(name) { called.push(name) })
+  for name in called { size += try size_of(program, name, outer + [function]) }
+  size
+}
+
+fn statement_count(block: [Statement]) -> Int {
+  block.sum(statement => match statement {
+    :branch(_, yes, no) => 1 + statement_count(yes) + statement_count(no)
+    :repeat(_, body, _) => 1 + statement_count(body)
+    else => 1
+  })
+}
+
 fn World.escape(edit self, value: Value, route: Route, at: Size, inside: Text? = none) {
   :record(id) = value else return
   if @objects[id].allocation.escape is not none { return }

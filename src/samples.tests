@@ -59,6 +59,10 @@ const endings = [
   "k",
 ]
 
+// A function that's made at random. It takes `k`, and then records of these shapes.
+data Routine { name: Text, parameters: List<Shape>, result: Answer }
+type Answer = nothing | number | truth | record(Shape)
+
 type Maker {
   rng: random.Rng,
   escape_percent: Int,  // how often a record is handed over, where one could be
@@ -66,10 +70,19 @@ type Maker {
   shapes: List<Shape>,              // the ones that statements are about
   inner: List<(Shape, Text)> = [],  // the variables of the blocks that are open
   loop_count: Int = 0,
+  routines: List<Routine> = [],  // the ones that have been made, and so can be called
+  result: Answer = :record(:point),
+  return_percent: Int = 2,  // how often a block ends with a `return`
+}
+
+// Returns a program that has random functions, which call each other wherever a call can stand.
+// If the seed is odd, they're all called from a recursion.
+pub fn program_with_calls(seed: Int) -> Text {
+  program(seed, routine_count: 1 + seed / 2 % 5, recurs: seed % 2 == 1)
 }
 
 // Returns a program whose main takes one int.
-pub fn program(seed: Int) -> Text {
+pub fn program(seed: Int, routine_count: Int = 0, recurs: Bool = false) -> Text {
   var rng = random.new(seed)
   var maker = Maker {
     rng: random.stream(seed, 1),
@@ -80,7 +93,13 @@ pub fn program(seed: Int) -> Text {
 
   // In a sparse program, a variable is often named only inside a loop or a branch.
   density = [0.3, 0.8, 0.8][rng.below(3)]
-  var text = "{helpers}\n"
+  var text = ""
+  for _ in 0..routine_count { text.add(maker.routine()) }
+  text.add("{helpers}\n")
+  if recurs {
+    text.add("if k == 5 \{ maybe = work(2, q, q, p, t, s, b, c, m, n) }\n")
+  }
+
   for shape in copy maker.shapes {
     for name in shape.variables {
       if rng.chance(density) { text.add("{name} = {maker.construction(shape, 1)}\n") }
@@ -93,6 +112,57 @@ pub fn program(seed: Int) -> Text {
   }
 
   "{text}return {if rng.chance(0.2) { "p" } else { "nil" }}\n}\n"
+}
+
+fn Maker.routine(edit self) -> Text {
+  result: Answer =
+    [Answer.nothing, :number, :truth, :record(@shape()), :record(:point)][@rng.below(5)]
+  var routine = Routine { name: "f{@routines.size}", parameters: [], result }
+  var header = "fn {routine.name}(k: int", body = "var maybe: Point = nil\n"
+  parameter_percent = [0, 30, 80, 100][@rng.below(4)]
+  for shape in Shape.all {
+    for name in shape.variables {
+      if @percent(parameter_percent) {
+        routine.parameters.push(shape)
+        header.add(", {name}: {shape.title}")
+      } else {
+        body.add("var {name} = kept_{shape.name}\n")
+      }
+    }
+  }
+
+  outer = (replace(edit @result, result), replace(edit @return_percent, 30))
+  for _ in 0..@rng.between(0, 4) { body.add(@statement(@rng.below(3), false)) }
+  if result is not :nothing { body.add(@leave()) }
+  (@result, @return_percent) = outer
+  @routines.push(routine)
+  type: Text = match result {
+    :nothing => ""
+    :number => ": int"
+    :truth => ": bool"
+    :record(shape) => ": {shape.title}"
+  }
+
+  "{header}){type} \{\n{body}}\n"
+}
+
+fn Maker.leave(edit self) -> Text {
+  match @result {
+    :nothing => "return\n"
+    :number => "return {@number(1)}\n"
+    :truth => "return {@truth(1)}\n"
+    :record(shape) => "return {@record(shape, 1)}\n"
+  }
+}
+
+// Sometimes returns a call that gives this answer. Any call will do for nothing.
+fn Maker.call(edit self, wanted: Answer, depth: Int) -> Text? {
+  fitting = @routines.filter(routine => wanted is :nothing or routine.result == wanted)
+  if depth == 0 or fitting.is_empty() or not @percent(20) { return none }
+  routine = fitting[@rng.below(fitting.size)]
+  var text = "{routine.name}({if @percent(70) { "k" } else { @number(depth - 1) }}"
+  for shape in routine.parameters { text.add(", {@record(shape, @rng.below(depth))}") }
+  text + ")"
 }
 
 fn Maker.percent(edit self, percent: Int) -> Bool { @rng.below(100) < percent }
@@ -125,11 +195,12 @@ fn Maker.block(edit self, depth: Int, in_loop: Bool) -> Text {
   for _ in 0..@rng.between(1, 4) { text.add(@statement(depth - 1, in_loop)) }
   if has_own { _ = @inner.pop() }
   if in_loop and @percent(15) { text.add(@one_of(["break\n", "continue\n"])) }
-  if @percent(2) { text.add("return {@record(:point, 1)}\n") }
+  if @percent(@return_percent) { text.add(@leave()) }
   text + "}"
 }
 
 fn Maker.statement(edit self, depth: Int, in_loop: Bool) -> Text {
+  if @call(:nothing, 2) is some(call) { return "{call}\n" }
   shape = @shape()
   if @percent(@escape_percent) {
     value = @record(shape, 1)
@@ -169,6 +240,7 @@ fn Maker.statement(edit self, depth: Int, in_loop: Bool) -> Text {
 }
 
 fn Maker.number(edit self, depth: Int) -> Text {
+  if @call(:number, depth) is some(call) { return call }
   if depth > 0 and @percent(@escape_percent) {
     shape = @shape()
     return "touch_{shape.name}({@record(shape, depth - 1)})"
@@ -187,6 +259,7 @@ fn Maker.number(edit self, depth: Int) -> Text {
 }
 
 fn Maker.truth(edit self, depth: Int) -> Text {
+  if @call(:truth, depth) is some(call) { return call }
   shape = @shape()
   match @rng.below(if depth > 0 { 9 } else { 3 }) {
     0 | 1 => "(k % {@rng.between(2, 3)} == {@rng.below(2)})"
@@ -198,6 +271,7 @@ fn Maker.truth(edit self, depth: Int) -> Text {
 }
 
 fn Maker.record(edit self, shape: Shape, depth: Int) -> Text {
+  if @call(:record(shape), depth) is some(call) { return call }
   if @percent(@nil_percent) { return "(k % 2 == 0 ? nil : {@record(shape, 0)})" }
   if depth > 0 and @percent(@escape_percent) {
     return if @percent(50) {
