@@ -3,21 +3,25 @@
 // - a `new` is never compared, and its fields are never used, before a variable holds it
 // - `?:` never chooses between records
 // - no record is passed to a call that `and`, `or` or `?:` might skip
+// - a call that's to be inlined is a whole statement, or all that's assigned to a variable
 //
 // So whatever a statement hands over, it hands over every time that it completes.
 import ./locals { Locals }
 import ./syntax { Expr, Function, Program, Statement, local, set }
 
-pub fn hoist(program: Program, function: Function) -> Function {
-  var locals = Locals(program, function.locals)
-  body = block(edit locals, function.body)
-  Function { ..function, locals: locals.slots, body }
+type Hoister { locals: Locals, inlined: read Set<Text> }
+
+// `inlined` has the functions whose calls are to be inlined.
+pub fn hoist(program: Program, function: Function, inlined: Set<Text> = Set()) -> Function {
+  var hoister = Hoister { locals: Locals(program, function.locals), inlined }
+  body = hoister.block(function.body)
+  Function { ..function, locals: hoister.locals.slots, body }
 }
 
-fn block(edit locals: Locals, statements: [Statement]) -> List<Statement> {
+fn Hoister.block(edit self, statements: [Statement]) -> List<Statement> {
   var out = List<Statement>()
   for each in statements {
-    last = statement(edit locals, each, edit out)
+    last = @statement(each, edit out)
     out.push(last)
   }
 
@@ -25,28 +29,30 @@ fn block(edit locals: Locals, statements: [Statement]) -> List<Statement> {
 }
 
 // This and the functions below add to `out` whatever has to run before the thing that they return.
-fn statement(edit locals: Locals, original: Statement, edit out: List<Statement>) -> Statement {
+fn Hoister.statement(edit self, original: Statement, edit out: List<Statement>) -> Statement {
   match original {
-    :assign(target, expr) if target.kind is :local(name) and chooses_record(locals, expr) => {
+    :assign(target, expr) if target.kind is :local(name) and chooses_record(@locals, expr) => {
       [condition, yes, no] = expr.operands else panic("a choice has three operands")
-      statement(edit locals, :branch(condition, [set(name, yes)], [set(name, no)]), edit out)
+      @statement(:branch(condition, [set(name, yes)], [set(name, no)]), edit out)
     }
+    :assign(target, expr) if target.kind is :local(_) and expr.kind is :call(_) =>
+      :assign(target, @call(expr, edit out))
     :assign(target, expr) => {
       owner_count = target.operands.size
-      parts = operands(edit locals, target.operands + [expr], edit out, named: owner_count)
+      parts = @operands(target.operands + [expr], edit out, named: owner_count)
       :assign(Expr(target.kind, parts[..owner_count], target.at), parts[owner_count])
     }
-    :call(call) => :call(value(edit locals, call, edit out))
-    :print(items) => :print(operands(edit locals, items, edit out))
+    :call(call) => :call(@call(call, edit out))
+    :print(items) => :print(@operands(items, edit out))
     :branch(condition, yes, no) => {
-      test = value(edit locals, condition, edit out)
-      :branch(test, block(edit locals, yes), block(edit locals, no))
+      test = @value(condition, edit out)
+      :branch(test, @block(yes), @block(no))
     }
     :repeat(condition, body, at) => {
-      part = apart(edit locals, condition)
-      syntax.loop_after(part.prelude, part.value, block(edit locals, body), at)
+      part = @apart(condition)
+      syntax.loop_after(part.prelude, part.value, @block(body), at)
     }
-    :leave(some(expr), at) => :leave(value(edit locals, expr, edit out), at)
+    :leave(some(expr), at) => :leave(@value(expr, edit out), at)
     :leave(none, _) | :break_loop | :continue_loop => original
   }
 }
@@ -58,9 +64,9 @@ fn chooses_record(locals: Locals, expr: Expr) -> Bool {
 // An expression, and what has to run before it.
 data Part { prelude: List<Statement>, value: Expr }
 
-fn apart(edit locals: Locals, expr: Expr) -> Part {
+fn Hoister.apart(edit self, expr: Expr) -> Part {
   var prelude = List<Statement>()
-  last = value(edit locals, expr, edit prelude)
+  last = @value(expr, edit prelude)
   Part { prelude, value: last }
 }
 
@@ -73,55 +79,67 @@ fn Part.needs_branch(self, locals: Locals) -> Bool {
 
 fn Part.into(take self, name: Str) -> List<Statement> { @prelude + [set(name, @value)] }
 
-fn value(edit locals: Locals, expr: Expr, edit out: List<Statement>) -> Expr {
+fn Hoister.value(edit self, expr: Expr, edit out: List<Statement>) -> Expr {
   match expr.kind {
     :binary(:both | :either) => {
-      left = value(edit locals, expr.operands[0], edit out)
-      right = apart(edit locals, expr.operands[1])
-      if not right.needs_branch(locals) { return Expr(expr.kind, [left, right.value], expr.at) }
-      name = locals.add("test", :bool)
+      left = @value(expr.operands[0], edit out)
+      right = @apart(expr.operands[1])
+      if not right.needs_branch(@locals) { return Expr(expr.kind, [left, right.value], expr.at) }
+      name = @locals.add("test", :bool)
       goes_on = if expr.kind is :binary(:both) { local(name) } else { syntax.negation(local(name)) }
       out.push(set(name, left))
       out.push(:branch(goes_on, right.into(name), []))
       local(name)
     }
     :choice => {
-      condition = value(edit locals, expr.operands[0], edit out)
-      yes = apart(edit locals, expr.operands[1])
-      no = apart(edit locals, expr.operands[2])
-      if not (chooses_record(locals, expr) or yes.needs_branch(locals) or no.needs_branch(locals)) {
+      condition = @value(expr.operands[0], edit out)
+      yes = @apart(expr.operands[1])
+      no = @apart(expr.operands[2])
+      if not (chooses_record(@locals, expr)
+          or yes.needs_branch(@locals)
+          or no.needs_branch(@locals)) {
         return Expr(:choice, [condition, yes.value, no.value], expr.at)
       }
 
-      type = locals.type_of(expr)
-      name = locals.add("chosen", type)
+      type = @locals.type_of(expr)
+      name = @locals.add("chosen", type)
       out.push(:branch(condition, yes.into(name), no.into(name)))
+      local(name)
+    }
+    :call(function) if @inlined.has(function) => {
+      call = @call(expr, edit out)
+      name = @locals.add("{function}_result", @locals.type_of(expr))
+      out.push(set(name, call))
       local(name)
     }
     else => {
       named = if expr.kind is :field(_) | :binary(_) { expr.operands.size } else { 0 }
-      Expr(expr.kind, operands(edit locals, expr.operands, edit out, named), expr.at)
+      Expr(expr.kind, @operands(expr.operands, edit out, named), expr.at)
     }
   }
 }
 
+fn Hoister.call(edit self, call: Expr, edit out: List<Statement>) -> Expr {
+  Expr(call.kind, @operands(call.operands, edit out), call.at)
+}
+
 // The first `named` operands are put in variables if they're a `new`.
-fn operands(
-  edit locals: Locals,
+fn Hoister.operands(
+  edit self,
   exprs: [Expr],
   edit out: List<Statement>,
   named: Int = 0,
 ) -> List<Expr> {
   var done = List<Expr>(), held = 0
   for i, expr in exprs {
-    var part = apart(edit locals, expr)
+    var part = @apart(expr)
     if i < named and part.value.kind is :new(_, _) {
-      part.value = hold(edit locals, copy part.value, edit part.prelude)
+      part.value = @hold(copy part.value, edit part.prelude)
     }
 
     // The earlier operands have to be evaluated before this one's statements run.
     if not part.prelude.is_empty() {
-      for earlier in held..i { done[earlier] = hold(edit locals, done[earlier], edit out) }
+      for earlier in held..i { done[earlier] = @hold(done[earlier], edit out) }
       held = i
       out.append(take part.prelude)
     }
@@ -133,10 +151,10 @@ fn operands(
 }
 
 // Evaluates an expression now. Only a statement can change a local, so one needs no copy.
-fn hold(edit locals: Locals, expr: Expr, edit out: List<Statement>) -> Expr {
+fn Hoister.hold(edit self, expr: Expr, edit out: List<Statement>) -> Expr {
   if expr.kind is :number(_) | :truth(_) | :nil | :text(_) | :local(_) { return expr }
-  type = locals.type_of(expr)
-  name = locals.add("held", type)
+  type = @locals.type_of(expr)
+  name = @locals.add("held", type)
   out.push(set(name, expr))
   local(name)
 }

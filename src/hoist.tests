@@ -3,17 +3,20 @@ import ./model
 import ./printer
 import ./samples
 
-fn hoisted(source: Str) -> Text {
+fn hoisted(source: Str, inlined: [Text] = []) -> Text {
   program = checker.read_program(source)
   var changed = copy program
-  for name, function in program.functions { changed.functions[name] = hoist(program, function) }
+  for name, function in program.functions {
+    changed.functions[name] = hoist(program, function, Set.of(inlined))
+  }
+
   printer.print(changed)
 }
 
 // Returns the new body of a main, on one line.
-fn hoisted_main(body: Str) -> Text {
+fn hoisted_main(body: Str, inlined: [Text] = []) -> Text {
   declarations = `record P { x: int } global g: P fn f(p: P): bool { return true }`
-  text = hoisted("{declarations} fn main() \{ {body} }")
+  text = hoisted("{declarations} fn main() \{ {body} }", inlined)
   words = (text.cut_text("fn main() \{").1 else panic("there's a main")).words().list()
   words[..words.size - 1].join(" ")
 }
@@ -38,6 +41,14 @@ test "a call that may be skipped gets a branch, even in a loop's condition" {
 test "a choice of records is made straight into its variable" {
   expect hoisted_main(`var p = g p = p == nil ? new P { x: 1 } : p`)
     == `var p = g if p == nil { p = new P { x: 1 } } else { p = p }`
+}
+
+test "a call that's to be inlined gets a statement of its own, in its turn" {
+  expect hoisted_main(`f(g) var b = f(g)`, ["f"]) == `f(g) var b = f(g)`
+  expect hoisted_main(`print(g.x, f(g), g.x)`, ["f"])
+    == `var held = g.x var f_result = f(g) print(held, f_result, g.x)`
+  expect hoisted_main(`while f(g) {}`, ["f"])
+    == `while true { var f_result = f(g) if not f_result { break } }`
 }
 
 test "random programs behave as they did" {
