@@ -8,7 +8,11 @@ const max_small_size = 100
 pub type Extent = small(size: Int) | too_large | recursive
 
 // The empty survey has no small functions, so with it no call is seen through.
-pub data Survey { extents: Map<Text, Extent> = Map() }
+pub data Survey {
+  extents: Map<Text, Extent> = Map(),
+  small: Set<Text> = Set(),
+  record_helpers: Set<Text> = Set(),  // the small functions that take or return a record
+}
 
 // The program must have been checked.
 pub fn survey(program: Program) -> Survey {
@@ -18,10 +22,16 @@ pub fn survey(program: Program) -> Survey {
 
   // Each group is a recursion or a single function, and comes after the groups that it calls.
   groups = graph.strongly_connected_components(program.functions.keys(), edges)
-  Survey { extents: extents(program, groups) }
+  extents = measure(program, groups)
+  small = extents.filter((_, extent) => extent is :small(_)).keys()
+  record_helpers = small.filter(name => passes_records(program.functions[name]))
+  Survey { extents, small: Set.of(small), record_helpers: Set.of(record_helpers) }
 }
 
-pub fn Survey.is_small(self, function: Str) -> Bool { @extents.get(function) is some(:small(_)) }
+fn passes_records(function: Function) -> Bool {
+  function.result?.type is some(:record(_))
+    or function.parameters.any(name => function.locals[name].type is :record(_))
+}
 
 // Returns the function that's named by each call that's written in this one.
 pub fn callees(function: Function) -> List<Text> {
@@ -30,7 +40,7 @@ pub fn callees(function: Function) -> List<Text> {
   names
 }
 
-fn extents(program: Program, groups: [List<Text>]) -> Map<Text, Extent> {
+fn measure(program: Program, groups: [List<Text>]) -> Map<Text, Extent> {
   var known = Map<Text, Extent>()
   for group in groups {
     for name in group {

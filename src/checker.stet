@@ -79,12 +79,14 @@ fn check_function(program: Program, name: Str) -> Map<Text, Slot> {
   checker.locals
 }
 
-fn can_finish(block: [Statement]) -> Bool {
+// Says whether a run may get to the end of a block that has no inlined call in it.
+pub fn can_finish(block: [Statement]) -> Bool {
   block.all(statement => match statement {
-    :break_loop | :continue_loop | :leave(_, _) => false
+    :break_loop | :continue_loop | :leave(_, _) | :leave_inlined => false
     :branch(_, yes, no) => can_finish(yes) or can_finish(no)
     :repeat(condition, body, _) => condition.kind != :truth(true) or has_break(body)
     :assign(_, _) | :call(_) | :print(_) => true
+    :inlined(_) => panic("inlined calls have been lowered")
   })
 }
 
@@ -127,6 +129,7 @@ fn Checker.statement(edit self, statement: Statement) {
       @block(body)
     }
     :break_loop | :continue_loop => {}
+    :inlined(_) | :leave_inlined => panic("the parser doesn't make these")
     :leave(value, at) => match (value, @result) {
       (some(expr), some(slot)) => @require_type(expr, slot.type)
       (some(_), none) => fail mistake("this function doesn't return a value", at)

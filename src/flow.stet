@@ -67,8 +67,8 @@ fn Rewriter.jump(edit self, statement: Statement) {
 
 // Rewrites the loop with weaker and weaker facts at its top, until its body keeps them true.
 // Starting from the last visit's facts keeps nested loops from taking exponential time.
-fn Rewriter.repeat(edit self, condition: Expr, body: [Statement], at: Size) {
-  var head = if @loop_heads.get(at) is some(earlier) { @facts.merged(earlier) } else { @facts }
+fn Rewriter.repeat(edit self, condition: Expr, body: [Statement], key: Size) {
+  var head = if @loop_heads.get(key) is some(earlier) { @facts.merged(earlier) } else { @facts }
   loop {
     @resume(head)
     prelude = @captured((edit top) => top.build_within(condition))
@@ -87,9 +87,9 @@ fn Rewriter.repeat(edit self, condition: Expr, body: [Statement], at: Size) {
       }
     }
 
-    @out.push(syntax.loop_after(prelude, test, rewritten, at))
+    @out.push(syntax.loop_after(prelude, test, rewritten, key))
     @resume(exits.breaks)
-    @loop_heads[at] = head
+    @loop_heads[key] = head
     return
   }
 }

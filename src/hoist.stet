@@ -48,12 +48,13 @@ fn Hoister.statement(edit self, original: Statement, edit out: List<Statement>) 
       test = @value(condition, edit out)
       :branch(test, @block(yes), @block(no))
     }
-    :repeat(condition, body, at) => {
+    :repeat(condition, body, key) => {
       part = @apart(condition)
-      syntax.loop_after(part.prelude, part.value, @block(body), at)
+      syntax.loop_after(part.prelude, part.value, @block(body), key)
     }
     :leave(some(expr), at) => :leave(@value(expr, edit out), at)
     :leave(none, _) | :break_loop | :continue_loop => original
+    :inlined(_) | :leave_inlined => panic("calls are inlined after they're hoisted")
   }
 }
 

@@ -154,6 +154,7 @@ fn World.statement(edit self, edit locals: Map<Text, Value>, statement: Statemen
       return :returned(result)
     }
     :leave(none, _) => return :returned(:nil)
+    :inlined(_) | :leave_inlined => panic("the parser doesn't make these")
   }
 
   :onward

@@ -107,8 +107,9 @@ fn Rewriter.statement(edit self, statement: Statement) {
         arm.block(if holds { yes } else { no })
       })
     }
-    :repeat(condition, body, at) => @repeat(condition, body, at)
+    :repeat(condition, body, key) => @repeat(condition, body, key)
     :break_loop | :continue_loop => @jump(statement)
+    :inlined(_) | :leave_inlined => panic("inlined calls have been lowered")
     :leave(result, at) => {
       if result is some(expr) { @hand_over(expr, Escape { route: :returned, at }) }
       @out.push(:leave(result.map(expr => @value(expr)), at))

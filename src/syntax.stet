@@ -66,10 +66,14 @@ pub type Statement =
   | call(Expr)
   | print(List<Expr>)
   | branch(condition: Expr, yes: List<Statement>, no: List<Statement>)
-  | repeat(condition: Expr, body: List<Statement>, at: Size)
+  // no other loop in the function has its key
+  | repeat(condition: Expr, body: List<Statement>, key: Size)
   | break_loop
   | continue_loop
   | leave(value: Expr?, at: Size)
+  // These two only exist while a function is being optimized.
+  | inlined(body: List<Statement>)  // a function's body, in place of a call to it
+  | leave_inlined                   // jumps to the end of the nearest one
 
 // A field, a parameter or a global.
 pub data Slot { type: Type, at: Size }
@@ -115,16 +119,29 @@ pub fn negation(condition: Expr) -> Expr {
   }
 }
 
+// Returns an `if`, turned around if only its `else` has anything in it.
+pub fn branch(
+  take condition: Expr,
+  take yes: List<Statement>,
+  take no: List<Statement>,
+) -> Statement {
+  if yes.is_empty() and not no.is_empty() {
+    :branch(negation(condition), no, [])
+  } else {
+    :branch(condition, yes, no)
+  }
+}
+
 // Returns a loop that runs `prelude` before each test of its condition.
 pub fn loop_after(
   take prelude: List<Statement>,
   take condition: Expr,
   take body: List<Statement>,
-  at: Size,
+  key: Size,
 ) -> Statement {
-  if prelude.is_empty() { return :repeat(condition, body, at) }
+  if prelude.is_empty() { return :repeat(condition, body, key) }
   prelude.push(:branch(negation(condition), [:break_loop], []))
-  :repeat(Expr(:truth(true)), prelude + body, at)
+  :repeat(Expr(:truth(true)), prelude + body, key)
 }
 
 // Says whether `test` holds for this expression or for any that's inside it.
@@ -177,7 +194,8 @@ pub fn for_each_expr(block: [Statement], visit: fn(Expr)) {
         condition.walk(visit)
         for_each_expr(body, visit)
       }
-      :break_loop | :continue_loop | :leave(none, _) => {}
+      :inlined(body) => for_each_expr(body, visit)
+      :break_loop | :continue_loop | :leave(none, _) | :leave_inlined => {}
     }
   }
 }
@@ -191,8 +209,14 @@ pub fn for_each_statement(block: [Statement], visit: fn(Statement)) {
         for_each_statement(yes, visit)
         for_each_statement(no, visit)
       }
-      :repeat(_, body, _) => for_each_statement(body, visit)
-      :assign(_, _) | :call(_) | :print(_) | :break_loop | :continue_loop | :leave(_, _) => {}
+      :repeat(_, body, _) | :inlined(body) => for_each_statement(body, visit)
+      :assign(_, _)
+        | :call(_)
+        | :print(_)
+        | :break_loop
+        | :continue_loop
+        | :leave(_, _)
+        | :leave_inlined => {}
     }
   }
 }

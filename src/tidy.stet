@@ -59,9 +59,10 @@ fn Tidier.statement(edit self, statement: Statement, edit live: Live) -> Stateme
     :call(call) => add_reads(edit live, call)
     :print(items) => for item in items { add_reads(edit live, item) }
     :branch(condition, yes, no) => return @branch(condition, yes, no, edit live)
-    :repeat(condition, body, at) => return @repeat(condition, body, at, edit live)
+    :repeat(condition, body, key) => return @repeat(condition, body, key, edit live)
     :break_loop => live = copy @loops[@loops.size - 1].after
     :continue_loop => live = copy @loops[@loops.size - 1].head
+    :inlined(_) | :leave_inlined => panic("inlined calls have been lowered")
     :leave(result, _) => {
       live.clear()
       if result is some(value) { add_reads(edit live, value) }
@@ -84,11 +85,7 @@ fn Tidier.branch(
   live.add_all(live_in_no)
   if kept_yes.is_empty() and kept_no.is_empty() and condition.is_harmless() { return none }
   add_reads(edit live, condition)
-  if kept_yes.is_empty() and not kept_no.is_empty() {
-    :branch(syntax.negation(condition), kept_no, [])
-  } else {
-    :branch(condition, kept_yes, kept_no)
-  }
+  syntax.branch(condition, kept_yes, kept_no)
 }
 
 // Starting from the last visit's answer keeps nested loops from taking exponential time.
@@ -96,20 +93,20 @@ fn Tidier.repeat(
   edit self,
   condition: Expr,
   body: [Statement],
-  at: Size,
+  key: Size,
   edit live: Live,
 ) -> Statement {
   after = copy live
   add_reads(edit live, condition)
-  if @loop_heads.get(at) is some(earlier) { live.add_all(earlier) }
+  if @loop_heads.get(key) is some(earlier) { live.add_all(earlier) }
   loop {
     @loops.push(LoopEnds { head: live, after })
     var live_in_body = copy live
     kept = @block(body, edit live_in_body)
     _ = @loops.pop()
     if live.has_all(live_in_body) {
-      @loop_heads[at] = live
-      return :repeat(condition, kept, at)
+      @loop_heads[key] = live
+      return :repeat(condition, kept, key)
     }
 
     live.add_all(live_in_body)

@@ -1,0 +1,111 @@
+// Puts the bodies of small functions in place of their calls, so that the records which pass
+// through them never leave the caller.
+import ./calls { Survey }
+import ./hoist
+import ./locals { Locals }
+import ./syntax { Expr, Function, Kind, Program, Statement, local, set }
+
+type Inliner { locals: Locals, survey: read Survey, loop_count: Size = 0 }
+
+// The function whose statements are being copied. The outermost one keeps its names.
+data Frame {
+  depth: Int = 0,                  // how many inlined calls it's inside
+  names: Map<Text, Text> = Map(),  // the variable that stands for each of its own
+  result: Text? = none,            // the variable that gets what it returns
+}
+
+// Returns the function, hoisted, with an `:inlined` statement for each call that's seen through.
+pub fn inline_calls(program: Program, survey: Survey, name: Str) -> Function {
+  hoisted = hoist.hoist(program, program.functions[name], survey.record_helpers)
+  var inliner = Inliner { locals: Locals(program, hoisted.locals), survey }
+  body = inliner.block(hoisted.body, Frame {})
+  Function { ..hoisted, locals: inliner.locals.slots, body }
+}
+
+fn renamed(expr: Expr, names: Map<Text, Text>) -> Expr {
+  if expr.kind is :local(name) and names.get(name) is some(other) {
+    return Expr(:local(other), [], expr.at)
+  }
+
+  Expr(expr.kind, expr.operands.map(operand => renamed(operand, names)), expr.at)
+}
+
+fn Inliner.is_inlined(self, expr: Expr) -> Bool {
+  expr.kind is :call(name) and @survey.record_helpers.has(name)
+}
+
+fn Inliner.block(edit self, block: [Statement], frame: Frame) -> List<Statement> {
+  var out = List<Statement>()
+  for statement in block { @statement(statement, frame, edit out) }
+  out
+}
+
+fn Inliner.statement(edit self, statement: Statement, frame: Frame, edit out: List<Statement>) {
+  names = frame.names
+  out.push(match statement {
+    :assign(target, call) if @is_inlined(call) => {
+      :local(result) = renamed(target, names).kind else panic("the call was hoisted")
+      @call(call, result, frame)
+    }
+    :call(call) if @is_inlined(call) => @call(call, none, frame)
+    :assign(target, value) => :assign(renamed(target, names), renamed(value, names))
+    :call(call) => :call(renamed(call, names))
+    :print(items) => :print(items.map(item => renamed(item, names)))
+    :branch(condition, yes, no) =>
+      :branch(renamed(condition, names), @block(yes, frame), @block(no, frame))
+    :repeat(condition, body, _) => {
+      // Two copies of a loop need different keys.
+      @loop_count += 1
+      key = @loop_count
+      :repeat(renamed(condition, names), @block(body, frame), key)
+    }
+    :leave(value, _) if frame.depth > 0 => {
+      if value is some(expr) and frame.result is some(result) {
+        out.push(set(result, renamed(expr, names)))
+      }
+
+      :leave_inlined
+    }
+    :leave(_, _) | :break_loop | :continue_loop => statement
+    :inlined(_) | :leave_inlined => panic("a function's calls are inlined just once")
+  })
+}
+
+// The call's value goes in `wanted`, which only changes as the call ends.
+fn Inliner.call(edit self, call: Expr, wanted: Text?, caller: Frame) -> Statement {
+  :call(name) = call.kind else panic("this is only given calls")
+  callee = hoist.hoist(@locals.program, @locals.program.functions[name], @survey.record_helpers)
+  var frame = Frame { depth: caller.depth + 1, result: wanted }
+  if wanted is none and callee.result is some(slot) {
+    frame.result = @locals.add("{name}_result", slot.type)
+  }
+
+  var body = List<Statement>()
+  for i, parameter in callee.parameters {
+    argument = renamed(call.operands[i], caller.names)
+    if argument.kind is :local(variable) and not assigns(callee.body, parameter) {
+      // Neither can change during the call, so the caller's variable can serve for both.
+      frame.names[parameter] = variable
+    } else {
+      frame.names[parameter] = @locals.add("{name}_{parameter}", callee.locals[parameter].type)
+      body.push(set(frame.names[parameter], argument))
+    }
+  }
+
+  for variable, slot in callee.locals {
+    if not frame.names.has(variable) {
+      frame.names[variable] = @locals.add("{name}_{variable}", slot.type)
+    }
+  }
+
+  :inlined(body + @block(callee.body, frame))
+}
+
+fn assigns(block: [Statement], variable: Str) -> Bool {
+  var is_found = false
+  syntax.for_each_statement(block, statement => {
+    if statement is :assign(target, _) and target.kind == :local(variable) { is_found = true }
+  })
+
+  is_found
+}

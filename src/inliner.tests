@@ -1,0 +1,68 @@
+import ./checker
+import ./lowering
+import ./model
+import ./printer
+import ./samples
+
+// Inlines the calls in each function of a program, and returns its text.
+fn inlined(source: Str) -> Text {
+  program = checker.read_program(source)
+  survey = calls.survey(program)
+  var changed = copy program
+  for name, _ in program.functions {
+    changed.functions[name] = lowering.lower(program, inline_calls(program, survey, name))
+  }
+
+  printer.print(changed)
+}
+
+// Returns the new body of a main, on one line.
+fn inlined_main(functions: Str, body: Str) -> Text {
+  text = inlined("record P \{ x: int } global g: P {functions} fn main(n: int) \{ {body} }")
+  words = (text.cut_text("fn main(n: int) \{").1 else panic("there's a main")).words().list()
+  words[..words.size - 1].join(" ")
+}
+
+test "a parameter gets a variable of its own, unless it can share the caller's" {
+  expect inlined_main(`fn f(p: P, k: int): int { return p.x + k }`, `n = f(g, n)`)
+    == `var f_p = g n = f_p.x + n`
+  expect inlined_main(`fn f(p: P, k: int) { if true { k = 1 } }`, `var p = g f(p, n)`)
+    == `var p = g var f_k = n if true { f_k = 1 }`
+}
+
+test "a call stays if it passes no record, or its function isn't small" {
+  functions = `fn f(k: int): int { return k } fn h(p: P): int { return h(p) }`
+  expect inlined_main(functions, `print(f(n), h(g))`) == `print(f(n), h(g))`
+}
+
+test "a value that isn't wanted is still worked out" {
+  expect inlined_main(`fn f(): P { return new P { x: 1 / 0 } }`, `f()`)
+    == `var f_result = new P { x: 1 / 0 }`
+}
+
+test "an early return becomes an else, if it can" {
+  f = `fn f(p: P) { if p == nil { return } if p.x > 0 { print(1) } else { return } print(2) }`
+  expect inlined_main(f, `var p = g f(p)`)
+    == `var p = g if p != nil { if p.x > 0 { print(1) print(2) } }`
+}
+
+test "any other return becomes a break, with a flag if it's inside a loop" {
+  f = `fn f(p: P) { if p != nil { if p.x > 0 { return } } print(1) }`
+  expect inlined_main(f, `var p = g f(p)`)
+    == `var p = g while true { if p != nil { if p.x > 0 { break } } print(1) break }`
+
+  h = `fn h(p: P) { while p != nil { return } print(1) }`
+  expect inlined_main(h, `var p = g h(p)`)
+    == `var p = g while true { var returned = false while p != nil { returned = true break } `
+      + `if returned { break } print(1) break }`
+}
+
+test "random programs behave as they did" {
+  for seed in 0..200 {
+    source = samples.program_with_calls(seed)
+    before = model.observe(checker.read_program(source), [seed % 6])
+    after = model.observe(checker.read_program(inlined(source)), [seed % 6])
+    expect (after.lines, after.fault, after.records.size)
+      == (before.lines, before.fault, before.records.size)
+  }
+}
