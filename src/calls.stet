@@ -1,6 +1,6 @@
 // What the calls between a program's functions say about each of them.
 import graph
-import ./syntax { Function, Program }
+import ./syntax { Expr, Function, Program }
 
 const max_small_size = 100
 
@@ -26,6 +26,10 @@ pub fn survey(program: Program) -> Survey {
   small = extents.filter((_, extent) => extent is :small(_)).keys()
   record_helpers = small.filter(name => passes_records(program.functions[name]))
   Survey { extents, small: Set.of(small), record_helpers: Set.of(record_helpers) }
+}
+
+pub fn Survey.sees_through(self, expr: Expr) -> Bool {
+  expr.kind is :call(name) and @record_helpers.has(name)
 }
 
 fn passes_records(function: Function) -> Bool {

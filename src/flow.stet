@@ -1,4 +1,4 @@
-// Carries the facts through branches and loops.
+// Carries the facts through branches, loops and inlined calls.
 part of rewriter
 
 // What holds where a loop's body jumps. Each is none if it never does.
@@ -63,6 +63,22 @@ fn Rewriter.jump(edit self, statement: Statement) {
   edit exits = @loops[@loops.size - 1]
   edit target = if statement is :break_loop { exits.breaks } else { exits.continues }
   target = meet(target.take(), facts)
+}
+
+fn Rewriter.inlined(edit self, body: [Statement]) {
+  @returns.push(none)
+  rewritten = @captured((edit inside) => inside.block(body))
+  returned = @returns.pop() else panic("the call was just pushed")
+  at_end = @suspend()
+  @resume(meet(at_end, returned))
+  @out.push(:inlined(rewritten))
+}
+
+fn Rewriter.leave_inlined(edit self) {
+  @out.push(:leave_inlined)
+  facts = @suspend()
+  edit returned = @returns[@returns.size - 1]
+  returned = meet(returned.take(), facts)
 }
 
 // Rewrites the loop with weaker and weaker facts at its top, until its body keeps them true.

@@ -3,7 +3,7 @@
 import ./calls { Survey }
 import ./hoist
 import ./locals { Locals }
-import ./syntax { Expr, Function, Kind, Program, Statement, local, set }
+import ./syntax { Expr, Function, Program, Statement, local, set }
 
 type Inliner { locals: Locals, survey: read Survey, loop_count: Size = 0 }
 
@@ -30,10 +30,6 @@ fn renamed(expr: Expr, names: Map<Text, Text>) -> Expr {
   Expr(expr.kind, expr.operands.map(operand => renamed(operand, names)), expr.at)
 }
 
-fn Inliner.is_inlined(self, expr: Expr) -> Bool {
-  expr.kind is :call(name) and @survey.record_helpers.has(name)
-}
-
 fn Inliner.block(edit self, block: [Statement], frame: Frame) -> List<Statement> {
   var out = List<Statement>()
   for statement in block { @statement(statement, frame, edit out) }
@@ -43,11 +39,11 @@ fn Inliner.block(edit self, block: [Statement], frame: Frame) -> List<Statement>
 fn Inliner.statement(edit self, statement: Statement, frame: Frame, edit out: List<Statement>) {
   names = frame.names
   out.push(match statement {
-    :assign(target, call) if @is_inlined(call) => {
+    :assign(target, call) if @survey.sees_through(call) => {
       :local(result) = renamed(target, names).kind else panic("the call was hoisted")
       @call(call, result, frame)
     }
-    :call(call) if @is_inlined(call) => @call(call, none, frame)
+    :call(call) if @survey.sees_through(call) => @call(call, none, frame)
     :assign(target, value) => :assign(renamed(target, names), renamed(value, names))
     :call(call) => :call(renamed(call, names))
     :print(items) => :print(items.map(item => renamed(item, names)))

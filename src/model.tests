@@ -16,21 +16,24 @@ pub fn Observed.escaped(self) -> List<Allocation> {
 }
 
 type Value = number(Int) | truth(Bool) | text(Text) | nil | record(Int)
-type Flow = onward | broke | continued | returned(Value)
+type Flow = onward | broke | continued | returned(Value, at: Size)
 data Object { allocation: Allocation, fields: Map<Text, Value> }
 data Trap { fault: Text }
 
 type World {
   program: read Program,
-  small: List<Text>,  // the types of the records that can be in a field without escaping
+  small: List<Text>,    // the types of the records that can be in a field without escaping
+  helpers: List<Text>,  // the functions that records can pass through without escaping
   globals: Map<Text, Value> = Map(),
   objects: List<Object> = [],
   lines: List<Text> = [],
 }
 
-pub fn observe(program: Program, arguments: [Int]) -> Observed {
+pub fn observe(program: Program, arguments: [Int], through_calls: Bool = false) -> Observed {
   small = program.records.keys().filter(type => field_count(program, type) is some(n) and n <= 32)
-  var world = World { program, small }, fault: Text? = none
+  helpers = program.functions.keys()
+    .filter(name => through_calls and size_of(program, name) is some(n) and n <= 100)
+  var world = World { program, small, helpers }, fault: Text? = none
   for name, slot in program.globals {
     world.globals[name] = match slot.type {
       :int => :number(0)
@@ -97,11 +100,12 @@ fn World.call(edit self, name: Str, arguments: [Value], at: Size) -> Value {
   function = @program.functions[name]
   var locals = Map<Text, Value>()
   for i, argument in arguments {
-    @escape(argument, :passed(name), at)
+    if not @helpers.has(name) { @escape(argument, :passed(name), at) }
     locals[function.parameters[i]] = argument
   }
 
-  :returned(result) = @block(edit locals, function.body) else return :nil
+  :returned(result, return_at) = @block(edit locals, function.body) else return :nil
+  if not @helpers.has(name) { @escape(result, :returned, return_at) }
   result
 }
 
@@ -144,16 +148,12 @@ fn World.statement(edit self, edit locals: Map<Text, Value>, statement: Statemen
     :repeat(condition, body, _) => while @holds(locals, condition) {
       flow = @block(edit locals, body)
       if flow is :broke { break }
-      if flow is :returned(_) { return flow }
+      if flow is :returned(_, _) { return flow }
     }
     :break_loop => return :broke
     :continue_loop => return :continued
-    :leave(some(expr), at) => {
-      result = @value(locals, expr)
-      @escape(result, :returned, at)
-      return :returned(result)
-    }
-    :leave(none, _) => return :returned(:nil)
+    :leave(some(expr), at) => return :returned(@value(locals, expr), at)
+    :leave(none, at) => return :returned(:nil, at)
     :inlined(_) | :leave_inlined => panic("the parser doesn't make these")
   }
 

@@ -1,25 +1,42 @@
 // Puts the passes together.
+import graph
+import ./calls { Survey }
 import ./fates { Fates }
-import ./hoist
+import ./inliner
+import ./lowering
 import ./rewriter
 import ./syntax { Function, Program }
 
 pub data Optimized { program: Program, fates: Fates }
 
 // The program must have been checked.
-pub fn optimize(program: Program) -> Optimized {
+pub fn optimize(program: Program, through_calls: Bool = false) -> Optimized {
+  survey = if through_calls { calls.survey(program) } else { Survey {} }
   var optimized = Optimized { program, fates: Map() }
-  for name, function in program.functions {
-    if not makes_records(function) { continue }
-    hoisted = hoist.hoist(program, function)
-    optimized.program.functions[name] = rewriter.rewrite(program, hoisted, edit optimized.fates)
-  }
 
+  // A small function is only rewritten once a call to it has stayed. Otherwise its parameters and
+  // its returns would give its records reasons that no call has.
+  needed = program.functions.keys().filter(name => name == "main" or not survey.small.has(name))
+  kept = graph.reachable(needed, name => {
+    if may_gain(program.functions[name], survey) {
+      inlined = inliner.inline_calls(program, survey, name)
+      rewritten = rewriter.rewrite(program, inlined, edit optimized.fates)
+      optimized.program.functions[name] = lowering.lower(program, rewritten)
+    }
+
+    calls.callees(optimized.program.functions[name])
+  })
+
+  optimized.program.functions.retain((name, _) => kept.has(name))
   optimized
 }
 
-fn makes_records(function: Function) -> Bool {
+// Says whether a function makes a record, or has a call to see through.
+fn may_gain(function: Function, survey: Survey) -> Bool {
   var count = 0
-  syntax.for_each_expr(function.body, expr => if expr.kind is :new(_, _) { count += 1 })
+  syntax.for_each_expr(function.body, expr => {
+    if expr.kind is :new(_, _) or survey.sees_through(expr) { count += 1 }
+  })
+
   count > 0
 }

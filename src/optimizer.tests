@@ -5,10 +5,10 @@ import ./printer
 import ./samples
 
 // Checks the rules on one run, and returns how many records the new program allocated.
-fn check_rules(source: Str, arguments: [Int]) -> Int {
+fn check_rules(source: Str, arguments: [Int], through_calls: Bool = false) -> Int {
   program = checker.read_program(source)
-  before = model.observe(program, arguments)
-  optimized = optimize(program)
+  before = model.observe(program, arguments, through_calls)
+  optimized = optimize(program, through_calls)
   after = model.observe(checker.read_program(printer.print(optimized.program)), arguments)
   expect after.lines == before.lines and after.fault == before.fault
   for type, _ in program.records {
@@ -230,4 +230,101 @@ test "random programs keep every rule" {
 test "programs with odd records, names and numbers keep every rule" {
   set_time_limit(120s)
   for seed in 0..2000 { _ = check_rules(oddities.program(seed), [seed % 6]) }
+}
+
+const helpers = `
+  fn at(x: int): Point { return new Point { x: x, y: 0 } }
+  fn step(p: Point): int { p.x = p.x + 1 print("step", p.x) return p.x }
+  fn keep_if(p: Point, b: bool) { if not b { return } kept = p }
+  fn swapped(p: Point, q: Point): Point { p.y = q.y + 1 var t = p p = q q = t return p }
+  fn find(p: Point, q: Point, n: int): Point {
+    while true {
+      while p.x < 3 { p.x = p.x + 1 if p.x == n { return p } }
+      if n > 5 { break }
+      if n < 0 { return nil }
+      return q
+    }
+    return at(n)
+  }
+  fn forever(p: Point): int { while true { print(1 / p.x) p.x = p.x - 1 } }
+  `
+
+// Returns how many records a main allocates when its calls are seen through.
+fn seen_through(body: Str, n: Int) -> Int { check_rules(helpers + with_main(body), [n], true) }
+
+test "a record that a helper stores on one branch is built only when that branch runs" {
+  body = `var p = at(1) keep_if(p, n > 0) p.x = 2 print(p == kept, p.x)`
+  expect seen_through(body, 0) == 0 and seen_through(body, 1) == 1
+}
+
+test "operands keep their order around a call, and skipped ones stay skipped" {
+  use: Str = each(
+    `print(p.x, step(p), p.x + step(p), p.x)`,
+    `print(n > 0 and step(p) > 0, n > 0 or step(p) > 0, n > 0 ? step(p) : p.x)`,
+    `p = new Point { y: p.x, x: step(p) }`,
+    `var line = new Line { a: p, b: nil } line.a.y = step(line.a) line.b.x = step(p)`,
+    `while step(p) < 5 { if p.x == 3 { continue } print(p.x) }`,
+    `if step(p) == n { print(1) } else if step(p) == n + 2 { print(2) }`,
+    `swapped(p, at(step(p))).x = step(p)`,
+  )
+  expect seen_through("var p = at(0) {use} print(p.x, p.y)", each(0, 1)) == 0
+}
+
+test "parameters may share a record, be assigned to, and be returned" {
+  call: Str = each("var r = swapped(p, q)", "var r = swapped(p, p)", "p = swapped(p, q) var r = p")
+  body = "var p = at(1) var q = at(2) {call} r.x = 7 print(p.x, p.y, q.x, r == p, r == q)"
+  expect seen_through(body, 0) == 0
+}
+
+test "a return from inside two loops leaves both, but not the caller's" {
+  body = `
+    var i = 0
+    while i < 2 {
+      i = i + 1
+      var p = at(0)
+      var q = at(9)
+      var found = find(p, q, n)
+      print(found == p, found == q, found == nil, p.x)
+    }
+    `
+  expect seen_through(body, each(-1, 2, 4, 6)) == 0
+}
+
+test "a function can end with a call that never returns" {
+  last = `fn last(n: int): int { return forever(at(n)) }`
+  expect check_rules(last + helpers + with_main(`print(last(n))`), [2], true) == 0
+}
+
+test "a small function is left out unless the new program calls it" {
+  source = `
+    record P {}
+    fn inlined(p: P) { called_from_inlined() }
+    fn called_from_inlined() {}
+    fn unused() { called_from_unused() }
+    fn called_from_unused() {}
+    fn unused_recursion(p: P) { inlined(p) called_from_recursion() unused_recursion(p) }
+    fn called_from_recursion() {}
+    fn skipped() {}
+    fn main() { var p = new P {} inlined(p) if p == nil { skipped() } }
+    `
+  program = checker.read_program(source)
+  expect optimize(program, through_calls: true).program.functions.keys()
+    == ["called_from_inlined", "unused_recursion", "called_from_recursion", "main"]
+  expect optimize(program).program.functions.keys() == program.functions.keys()
+}
+
+test "random programs with calls keep every rule, whether or not those are seen through" {
+  set_time_limit(120s)
+  for seed in 0..2000 {
+    source = samples.program_with_calls(seed)
+    _ = check_rules(source, [seed / 2 % 6], through_calls: true)
+    if seed < 300 { _ = check_rules(source, [seed / 2 % 6]) }
+  }
+}
+
+test "programs with odd records, names and numbers keep every rule when calls are seen through" {
+  set_time_limit(120s)
+  for seed in 0..1000 {
+    _ = check_rules(oddities.program(seed), [seed % 6], through_calls: true)
+  }
 }

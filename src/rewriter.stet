@@ -22,6 +22,7 @@ type Rewriter {
   is_reachable: Bool = true,
   out: List<Statement> = [],
   loops: List<LoopExits> = [],
+  returns: List<Facts?> = [],  // what holds where each open inlined call returns, if it does
   loop_heads: Map<Size, Facts> = Map(),  // what held at the top of each loop when it was last seen
 }
 
@@ -38,7 +39,13 @@ pub fn rewrite(program: Program, function: Function, edit found: Fates) -> Funct
 
   var rewriter = Rewriter { places, facts: Facts(), mentions }
   rewriter.block(function.body)
-  for site, fate in rewriter.fates { found[site] = fate }
+
+  // A `new` in a small function may have been inlined in other functions too.
+  for site, fate in rewriter.fates {
+    edit known = found.get_or_insert(site, Fate {})
+    if fate.is_dissolved { known.is_dissolved = true }
+    known.escapes.add_all(fate.escapes)
+  }
 
   // The programmer's own numbers and truths are none of this pass's business.
   scalars = function.locals.filter((_, slot) => slot.type is not :record(_))
@@ -109,7 +116,8 @@ fn Rewriter.statement(edit self, statement: Statement) {
     }
     :repeat(condition, body, key) => @repeat(condition, body, key)
     :break_loop | :continue_loop => @jump(statement)
-    :inlined(_) | :leave_inlined => panic("inlined calls have been lowered")
+    :inlined(body) => @inlined(body)
+    :leave_inlined => @leave_inlined()
     :leave(result, at) => {
       if result is some(expr) { @hand_over(expr, Escape { route: :returned, at }) }
       @out.push(:leave(result.map(expr => @value(expr)), at))

@@ -11,6 +11,7 @@ type Tidier {
   counter: Text,
   protected: Set<Text>,
   loops: List<LoopEnds> = [],
+  after_calls: List<Live> = [],  // for each inlined call that's open
   // what was live at the top of each loop when it was last seen
   loop_heads: Map<Size, Live> = Map(),
 }
@@ -62,7 +63,13 @@ fn Tidier.statement(edit self, statement: Statement, edit live: Live) -> Stateme
     :repeat(condition, body, key) => return @repeat(condition, body, key, edit live)
     :break_loop => live = copy @loops[@loops.size - 1].after
     :continue_loop => live = copy @loops[@loops.size - 1].head
-    :inlined(_) | :leave_inlined => panic("inlined calls have been lowered")
+    :inlined(body) => {
+      @after_calls.push(copy live)
+      kept = @block(body, edit live)
+      _ = @after_calls.pop()
+      return :inlined(kept)
+    }
+    :leave_inlined => live = copy @after_calls[@after_calls.size - 1]
     :leave(result, _) => {
       live.clear()
       if result is some(value) { add_reads(edit live, value) }
