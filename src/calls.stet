@@ -1,6 +1,7 @@
 // What the calls between a program's functions say about each of them.
 import graph
-import ./syntax { Expr, Function, Program }
+import ./machine { max_calls }
+import ./syntax { Function, Program }
 
 const max_small_size = 100
 
@@ -12,6 +13,8 @@ pub data Survey {
   extents: Map<Text, Extent> = Map(),
   small: Set<Text> = Set(),
   record_helpers: Set<Text> = Set(),  // the small functions that take or return a record
+  // the functions in which a call to a small one might pass the limit on nested calls
+  deep: Set<Text> = Set(),
 }
 
 // The program must have been checked.
@@ -25,11 +28,12 @@ pub fn survey(program: Program) -> Survey {
   extents = measure(program, groups)
   small = extents.filter((_, extent) => extent is :small(_)).keys()
   record_helpers = small.filter(name => passes_records(program.functions[name]))
-  Survey { extents, small: Set.of(small), record_helpers: Set.of(record_helpers) }
-}
-
-pub fn Survey.sees_through(self, expr: Expr) -> Bool {
-  expr.kind is :call(name) and @record_helpers.has(name)
+  Survey {
+    extents,
+    small: Set.of(small),
+    record_helpers: Set.of(record_helpers),
+    deep: deep_functions(program, groups),
+  }
 }
 
 fn passes_records(function: Function) -> Bool {
@@ -71,4 +75,22 @@ fn extent(statement_count: Size, called: [Extent]) -> Extent {
   }
 
   if size <= max_small_size { :small(size) } else { :too_large }
+}
+
+fn deep_functions(program: Program, groups: [List<Text>]) -> Set<Text> {
+  var depths = Map<Text, Int>()  // the most calls that can be open while each function runs
+  var deep = Set<Text>()
+  for group in reverse groups {
+    for name in group {
+      called = callees(program.functions[name])
+      is_in_recursion = group.size > 1 or called.has(name)
+      depth = if is_in_recursion { max_calls } else { depths.get(name) else 0 }
+      for callee in called { depths[callee] = max(depths.get(callee) else 0, depth + 1) }
+
+      // Each call that's nested inside a small function takes at least one of its statements.
+      if depth + 1 + max_small_size > max_calls { deep.add(name) }
+    }
+  }
+
+  deep
 }

@@ -62,3 +62,18 @@ test "random functions have the sizes that the model gives, and are of every kin
 
   expect kinds["small"] > 400 and kinds["too large"] > 50 and kinds["recursive"] == 100
 }
+
+test "the functions that can run near the limit on calls are those in a recursion, or below one" {
+  source = `
+    fn main() { above() beside() }
+    fn above() { first() }
+    fn first() { second() }
+    fn second() { first() below() }
+    fn below() { lowest() }
+    fn beside() { lowest() }
+    fn lowest() {}
+    fn alone() { alone() }
+    `
+  expect survey(checker.read_program(source)).deep
+    == Set.of(["first", "second", "below", "lowest", "alone"])
+}

@@ -3,9 +3,15 @@
 import ./calls { Survey }
 import ./hoist
 import ./locals { Locals }
+import ./nesting
 import ./syntax { Expr, Function, Program, Statement, local, set }
 
-type Inliner { locals: Locals, survey: read Survey, loop_count: Size = 0 }
+type Inliner {
+  locals: Locals,
+  survey: read Survey,
+  nest: Text?,  // the function that stands in for each inlined call, if those have to be counted
+  loop_count: Size = 0,
+}
 
 // The function whose statements are being copied. The outermost one keeps its names.
 data Frame {
@@ -15,9 +21,15 @@ data Frame {
 }
 
 // Returns the function, hoisted, with an `:inlined` statement for each call that's seen through.
-pub fn inline_calls(program: Program, survey: Survey, name: Str) -> Function {
+// `nest` is the name of the function that nesting.stet adds.
+pub fn inline_calls(program: Program, survey: Survey, name: Str, nest: Str) -> Function {
   hoisted = hoist.hoist(program, program.functions[name], survey.record_helpers)
-  var inliner = Inliner { locals: Locals(program, hoisted.locals), survey }
+  var inliner = Inliner {
+    locals: Locals(program, hoisted.locals),
+    survey,
+    nest: if survey.deep.has(name) { nest } else { none },
+  }
+
   body = inliner.block(hoisted.body, Frame {})
   Function { ..hoisted, locals: inliner.locals.slots, body }
 }
@@ -30,6 +42,16 @@ fn renamed(expr: Expr, names: Map<Text, Text>) -> Expr {
   Expr(expr.kind, expr.operands.map(operand => renamed(operand, names)), expr.at)
 }
 
+// Returns the functions to inline at this depth. A call that stayed inside an inlined one would be
+// nested less deeply than it was, so none does where calls are counted.
+fn Inliner.inlined_at(self, depth: Int) -> read Set<Text> {
+  if depth > 0 and @nest is not none { @survey.small } else { @survey.record_helpers }
+}
+
+fn Inliner.is_inlined(self, expr: Expr, frame: Frame) -> Bool {
+  expr.kind is :call(name) and @inlined_at(frame.depth).has(name)
+}
+
 fn Inliner.block(edit self, block: [Statement], frame: Frame) -> List<Statement> {
   var out = List<Statement>()
   for statement in block { @statement(statement, frame, edit out) }
@@ -39,11 +61,11 @@ fn Inliner.block(edit self, block: [Statement], frame: Frame) -> List<Statement>
 fn Inliner.statement(edit self, statement: Statement, frame: Frame, edit out: List<Statement>) {
   names = frame.names
   out.push(match statement {
-    :assign(target, call) if @survey.sees_through(call) => {
+    :assign(target, call) if @is_inlined(call, frame) => {
       :local(result) = renamed(target, names).kind else panic("the call was hoisted")
       @call(call, result, frame)
     }
-    :call(call) if @survey.sees_through(call) => @call(call, none, frame)
+    :call(call) if @is_inlined(call, frame) => @call(call, none, frame)
     :assign(target, value) => :assign(renamed(target, names), renamed(value, names))
     :call(call) => :call(renamed(call, names))
     :print(items) => :print(items.map(item => renamed(item, names)))
@@ -70,8 +92,8 @@ fn Inliner.statement(edit self, statement: Statement, frame: Frame, edit out: Li
 // The call's value goes in `wanted`, which only changes as the call ends.
 fn Inliner.call(edit self, call: Expr, wanted: Text?, caller: Frame) -> Statement {
   :call(name) = call.kind else panic("this is only given calls")
-  callee = hoist.hoist(@locals.program, @locals.program.functions[name], @survey.record_helpers)
   var frame = Frame { depth: caller.depth + 1, result: wanted }
+  callee = hoist.hoist(@locals.program, @locals.program.functions[name], @inlined_at(frame.depth))
   if wanted is none and callee.result is some(slot) {
     frame.result = @locals.add("{name}_result", slot.type)
   }
@@ -88,6 +110,7 @@ fn Inliner.call(edit self, call: Expr, wanted: Text?, caller: Frame) -> Statemen
     }
   }
 
+  if @nest is some(nest) { body.push(nesting.call(nest, Expr(:number(frame.depth)))) }
   for variable, slot in callee.locals {
     if not frame.names.has(variable) {
       frame.names[variable] = @locals.add("{name}_{variable}", slot.type)

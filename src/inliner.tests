@@ -10,16 +10,18 @@ fn inlined(source: Str) -> Text {
   survey = calls.survey(program)
   var changed = copy program
   for name, _ in program.functions {
-    changed.functions[name] = lowering.lower(program, inline_calls(program, survey, name))
+    changed.functions[name] = lowering.lower(program, inline_calls(program, survey, name, "nest"))
   }
 
+  changed.functions["nest"] = nesting.function(program, "nest")
   printer.print(changed)
 }
 
 // Returns the new body of a main, on one line.
 fn inlined_main(functions: Str, body: Str) -> Text {
   text = inlined("record P \{ x: int } global g: P {functions} fn main(n: int) \{ {body} }")
-  words = (text.cut_text("fn main(n: int) \{").1 else panic("there's a main")).words().list()
+  main = text.cut_text("fn main(n: int) \{").1 else panic("there's a main")
+  words = main.cut_text("fn nest").0.words().list()
   words[..words.size - 1].join(" ")
 }
 
@@ -55,6 +57,13 @@ test "any other return becomes a break, with a flag if it's inside a loop" {
   expect inlined_main(h, `var p = g h(p)`)
     == `var p = g while true { var returned = false while p != nil { returned = true break } `
       + `if returned { break } print(1) break }`
+}
+
+test "in a recursion, each inlined call is counted, and none stays inside it" {
+  functions = `fn f(p: P): int { return h(p.x) } fn h(k: int): int { return k }`
+  expect inlined_main(functions, `n = f(g) main(h(n))`)
+    == `var f_p = g nest(1) var h_k = f_p.x nest(2) var f_h_result = h_k n = f_h_result main(h(n))`
+  expect inlined_main(functions, `n = f(g)`) == `var f_p = g n = h(f_p.x)`
 }
 
 test "random programs behave as they did" {

@@ -4,7 +4,7 @@ import ./meaning
 import ./syntax { Operator, Program }
 
 // This stops a runaway recursion before it takes all the memory.
-const max_calls = 1_000_000
+pub const max_calls = 1_000_000
 
 pub table Fault    | message: Str {
   nil_field        | "nil has no fields"

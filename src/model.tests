@@ -24,16 +24,22 @@ type World {
   program: read Program,
   small: List<Text>,    // the types of the records that can be in a field without escaping
   helpers: List<Text>,  // the functions that records can pass through without escaping
+  calls_left: Int,      // how many more can be nested
   globals: Map<Text, Value> = Map(),
   objects: List<Object> = [],
   lines: List<Text> = [],
 }
 
-pub fn observe(program: Program, arguments: [Int], through_calls: Bool = false) -> Observed {
+pub fn observe(
+  program: Program,
+  arguments: [Int],
+  through_calls: Bool = false,
+  max_calls: Int = 1_000_000,
+) -> Observed {
   small = program.records.keys().filter(type => field_count(program, type) is some(n) and n <= 32)
   helpers = program.functions.keys()
     .filter(name => through_calls and size_of(program, name) is some(n) and n <= 100)
-  var world = World { program, small, helpers }, fault: Text? = none
+  var world = World { program, small, helpers, calls_left: max_calls }, fault: Text? = none
   for name, slot in program.globals {
     world.globals[name] = match slot.type {
       :int => :number(0)
@@ -195,7 +201,11 @@ fn World.value(edit self, locals: Map<Text, Value>, expr: Expr) -> Value {
     }
     :call(name) => {
       arguments = @values(locals, parts)
-      @call(name, arguments, expr.at)
+      if @calls_left == 0 { fail Trap { fault: "too_many_calls" } }
+      @calls_left -= 1
+      result = @call(name, arguments, expr.at)
+      @calls_left += 1
+      result
     }
     :new(type, fields) => {
       values = @values(locals, parts)

@@ -4,6 +4,7 @@ import ./calls { Survey }
 import ./fates { Fates }
 import ./inliner
 import ./lowering
+import ./nesting
 import ./rewriter
 import ./syntax { Function, Program }
 
@@ -14,12 +15,16 @@ pub fn optimize(program: Program, through_calls: Bool = false) -> Optimized {
   survey = if through_calls { calls.survey(program) } else { Survey {} }
   var optimized = Optimized { program, fates: Map() }
 
+  // This only stays if it's called.
+  nest = nesting.free_name(program)
+  optimized.program.functions[nest] = nesting.function(program, nest)
+
   // A small function is only rewritten once a call to it has stayed. Otherwise its parameters and
   // its returns would give its records reasons that no call has.
   needed = program.functions.keys().filter(name => name == "main" or not survey.small.has(name))
   kept = graph.reachable(needed, name => {
-    if may_gain(program.functions[name], survey) {
-      inlined = inliner.inline_calls(program, survey, name)
+    if may_gain(optimized.program.functions[name], survey) {
+      inlined = inliner.inline_calls(program, survey, name, nest)
       rewritten = rewriter.rewrite(program, inlined, edit optimized.fates)
       optimized.program.functions[name] = lowering.lower(program, rewritten)
     }
@@ -35,7 +40,9 @@ pub fn optimize(program: Program, through_calls: Bool = false) -> Optimized {
 fn may_gain(function: Function, survey: Survey) -> Bool {
   var count = 0
   syntax.for_each_expr(function.body, expr => {
-    if expr.kind is :new(_, _) or survey.sees_through(expr) { count += 1 }
+    if expr.kind is :new(_, _) or (expr.kind is :call(name) and survey.record_helpers.has(name)) {
+      count += 1
+    }
   })
 
   count > 0

@@ -309,7 +309,7 @@ test "a small function is left out unless the new program calls it" {
     `
   program = checker.read_program(source)
   expect optimize(program, through_calls: true).program.functions.keys()
-    == ["called_from_inlined", "unused_recursion", "called_from_recursion", "main"]
+    == ["called_from_inlined", "unused_recursion", "called_from_recursion", "main", "nest"]
   expect optimize(program).program.functions.keys() == program.functions.keys()
 }
 
@@ -327,4 +327,35 @@ test "programs with odd records, names and numbers keep every rule when calls ar
   for seed in 0..1000 {
     _ = check_rules(oddities.program(seed), [seed % 6], through_calls: true)
   }
+}
+
+test "the function that counts calls takes no name that the program has" {
+  source = `
+    record P {}
+    global depth: int
+    fn nest(p: P) { print(1) }
+    fn nest2() { print(2) }
+    fn main(n: int) { if n > 0 { main(n - 1) } nest(new P {}) nest2() }
+    `
+  expect check_rules(source, [1], through_calls: true) == 0
+}
+
+// Each of these programs makes its calls from a recursion, so they're counted under any limit.
+test "a random program that nests too many calls stops at the same point" {
+  set_time_limit(120s)
+  var stopped = 0
+  for seed in 1..1000 by 2 {
+    program = checker.read_program(samples.program_with_calls(seed))
+    text = printer.print(optimize(program, through_calls: true).program)
+    rewritten = checker.read_program(text)
+    for max_calls in 1..6 {
+      before = model.observe(program, [seed / 2 % 6], max_calls: max_calls)
+      after = model.observe(rewritten, [seed / 2 % 6], max_calls: max_calls)
+      expect after.lines == before.lines and after.fault == before.fault
+      expect after.records.size <= before.records.size
+      if max_calls > 2 and before.fault == "too_many_calls" { stopped += 1 }
+    }
+  }
+
+  expect stopped > 50
 }
