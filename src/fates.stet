@@ -1,11 +1,12 @@
 // Where the records of each `new` can end up, and the words that explain it. A `new` is known by
 // its position in the source.
 import scan
+import ./calls { Extent }
 import ./syntax { Program }
 
 pub type Route =
   | passed(function: Text)
-  | returned
+  | returned(function: Text)
   | global(Text)
   | field(Text)                      // of a record that has been built
   | link(field: Text, record: Text)  // whose record isn't small
@@ -22,7 +23,13 @@ pub data Fate { is_dissolved: Bool = false, escapes: Set<Escape> = Set() }
 pub type Fates = Map<Size, Fate>
 
 // Returns lines that say what becomes of each `new` in the program that was read from `source`.
-pub fn explain(source: Str, program: Program, fates: Fates) -> List<Text> {
+// `extents` says why each call wasn't seen through, and is empty if none was to be.
+pub fn explain(
+  source: Str,
+  program: Program,
+  fates: Fates,
+  extents: Map<Text, Extent>,
+) -> List<Text> {
   var sites = List<(Size, Text)>()
   for _, function in program.functions {
     syntax.for_each_expr(function.body, expr => {
@@ -37,7 +44,9 @@ pub fn explain(source: Str, program: Program, fates: Fates) -> List<Text> {
     position = index.position(at)
     lines.push("  {position.line}:{position.column} new {record}: {summary(fates.get(at))}")
     fate = fates.get(at) else continue
-    reasons = fate.escapes.keys().sorted_by(escape => escape.at).map(escape => escape.reason(index))
+    reasons = fate.escapes.keys()
+      .sorted_by(escape => escape.at)
+      .map(escape => escape.reason(index, extents))
     for reason in Set.of(reasons) { lines.push("      {reason}") }
   }
 
@@ -50,10 +59,10 @@ fn summary(found: read Fate?) -> Str {
   if fate.escapes.is_empty() { "never built" } else { "built only if it's" }
 }
 
-fn Escape.reason(self, index: scan.LineIndex) -> Text {
+fn Escape.reason(self, index: scan.LineIndex, extents: Map<Text, Extent>) -> Text {
   how: Text = match @route {
     :passed(function) => "passed to `{function}`"
-    :returned => "returned"
+    :returned(_) => "returned"
     :global(name) => "stored in the global `{name}`"
     :field(name) => "stored in the field `{name}` of a built record"
     :link(field, _) => "stored in the field `{field}`"
@@ -62,5 +71,13 @@ fn Escape.reason(self, index: scan.LineIndex) -> Text {
   var reason = "{how} on line {index.line_at(@at)}"
   if @inside is some(record) { reason = "part of the {record} that's {reason}" }
   if @route is :link(_, record) { reason.add(" ({record} is linked, or too large to nest)") }
+  if @route is :passed(function) | :returned(function) and extents.get(function) is some(extent) {
+    reason.add(match extent {
+      :recursive => " (`{function}` can reach a recursion)"
+      :too_large => " (`{function}` is too large)"
+      :small(_) => panic("no record escapes through a small function")
+    })
+  }
+
   reason
 }

@@ -4,9 +4,10 @@ import ./oddities
 import ./optimizer
 import ./samples
 
-fn explained(source: Str) -> Text {
+fn explained(source: Str, through_calls: Bool = false) -> Text {
   program = checker.read_program(source)
-  explain(source, program, optimizer.optimize(program).fates).join("\n")
+  optimized = optimizer.optimize(program, through_calls)
+  explain(source, program, optimized.fates, optimized.extents).join("\n")
 }
 
 test "each new is listed, with every way in which its records escape" {
@@ -98,18 +99,103 @@ test "the body of a loop whose test is decided to be false is never reached" {
     == ["  4:11 new P: never built", "  5:27 new P: never reached"]
 }
 
+test "a new in a small function is listed once, with the reasons from all of its calls" {
+  source = `
+    record P { x: int }
+    global kept: P
+    fn make(): P { return new P { x: 1 } }
+    fn keep(p: P) { kept = p }
+    fn unused() { kept = new P { x: 2 } }
+    fn other() { kept = make() }
+    fn same(p: P): P { return p }
+    fn main() {
+      keep(make())
+      keep(same(make()))
+      other()
+      print(make().x, same(new P { x: 3 }).x)
+    }
+    `
+  expect explained(source, through_calls: true) == """
+    Records, by their line and column in the original
+      3:23 new P: built only if it's
+          stored in the global `kept` on line 4
+          stored in the global `kept` on line 6
+      5:22 new P: never reached
+      12:24 new P: never built
+    """
+}
+
+test "a call or a return that isn't seen through says why" {
+  functions = `
+    record P { x: int }
+    record Box { p: P }
+    fn walk(p: P): P { spin() return make() }
+    fn spin() { if false { spin() } }
+    fn make(): P { return new P { x: 1 } }
+    fn main() { large(new Box { p: walk(new P { x: 2 }) }) large(new Box { p: make() }) }
+    `
+  large = "fn large(box: Box): P \{ {"print(1) ".repeat(100)}\nreturn new P \{ x: 3 } }"
+  expect explained(functions + large, through_calls: true) == """
+    Records, by their line and column in the original
+      5:23 new P: built only if it's
+          returned on line 3 (`walk` can reach a recursion)
+          part of the Box that's passed to `large` on line 6 (`large` is too large)
+      6:19 new Box: built at once, since it's
+          passed to `large` on line 6 (`large` is too large)
+      6:37 new P: built at once, since it's
+          passed to `walk` on line 6 (`walk` can reach a recursion)
+      6:62 new Box: built at once, since it's
+          passed to `large` on line 6 (`large` is too large)
+      7:8 new P: built at once, since it's
+          returned on line 7 (`large` is too large)
+    """
+}
+
+test "an early return gives no reason from the code that it skips" {
+  source = `
+    record P { x: int }
+    global kept: P
+    fn f(p: P, n: int) {
+      while true { while n > 0 { p = new P { x: 1 } return } if n < 0 { break } n = 1 }
+      kept = p
+    }
+    fn g(p: P, n: int) { while true { if n > 0 { return } } kept = new P { x: 2 } }
+    fn main(n: int) { f(nil, n) g(nil, n) }
+    `
+  expect explained(source, through_calls: true).lines()[1..]
+    == ["  4:34 new P: never built", "  7:64 new P: never reached"]
+}
+
+test "each copy of a loop is explained by itself" {
+  source = `
+    record P { x: int }
+    global kept: P
+    fn wait(p: P) { while p.x > 0 { p.x = p.x - 1 } }
+    fn main() {
+      var p = new P { x: 1 }
+      wait(p)
+      p = new P { x: 2 }
+      wait(p)
+      kept = p
+    }
+    `
+  expect explained(source, through_calls: true).lines()[1] == "  5:11 new P: never built"
+}
+
 // Checks the printed words against what became of each record in one run.
-fn check_words(source: Str, argument: Int) {
-  lines = explained(source).lines().map(line => line.trim())
+fn check_words(source: Str, argument: Int, through_calls: Bool = false) {
+  program = checker.read_program(source)
+  extents = if through_calls { calls.survey(program).extents } else { Map<Text, Extent>() }
+  lines = explained(source, through_calls).lines().map(line => line.trim())
   index = scan.LineIndex(source)
-  for record in model.observe(checker.read_program(source), [argument]).records {
+  for record in model.observe(program, [argument], through_calls).records {
     position = index.position(record.site)
     heading = "{position.line}:{position.column} new {record.type}: "
     at = lines.find_where(line => line.starts_with(heading)) else panic("each new is listed")
     expect not lines[at].ends_with("never reached")
     escape = record.escape else continue
     reasons = lines[at + 1..].split_where(line => line[0].is_digit())[0]
-    expect not lines[at].ends_with("never built") and reasons.has(escape.reason(index))
+    expect not lines[at].ends_with("never built") and reasons.has(escape.reason(index, extents))
   }
 }
 
@@ -117,5 +203,6 @@ test "the explanation of a random program is true of its run" {
   for seed in 0..200 {
     check_words(samples.program(seed), seed % 6)
     check_words(oddities.program(seed), seed % 6)
+    check_words(samples.program_with_calls(seed), seed / 2 % 6, through_calls: true)
   }
 }

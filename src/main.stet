@@ -7,7 +7,7 @@ import scan
 import system
 import ./checker
 import ./comparison { Run }
-import ./fates { Fates }
+import ./fates
 import ./machine
 import ./optimizer
 import ./printer
@@ -65,8 +65,8 @@ fn run(source: Source, numbers: [Int]) {
 // Turns lines into comments, so that all of the output is still a program.
 fn comments(lines: [Text]) -> Text { lines.map(line => "// {line}\n").join("") }
 
-// The new program's text, the program that's read back from it, and what became of each `new`.
-data Rewritten { text: Text, program: Program, fates: Fates }
+// The new program's text, the program that's read back from it, and the lines that explain it.
+data Rewritten { text: Text, program: Program, explanation: List<Text> }
 
 fn rewrite(source: Source) -> Rewritten {
   optimized = optimizer.optimize(source.program)
@@ -75,14 +75,15 @@ fn rewrite(source: Source) -> Rewritten {
     fail Failure.bad_rewrite("the new program can't be read back: {e.message}")
   }
 
-  Rewritten { text, program, fates: optimized.fates }
+  explanation = fates.explain(source.text, source.program, optimized.fates, optimized.extents)
+  Rewritten { text, program, explanation }
 }
 
 // Prints the new program and its explanation, and returns that program.
 fn show_rewrite(source: Source) -> Program {
   rewritten = rewrite(source)
   io.write_stdout(rewritten.text)
-  io.write_stdout("\n" + comments(fates.explain(source.text, source.program, rewritten.fates)))
+  io.write_stdout("\n" + comments(rewritten.explanation))
   rewritten.program
 }
 

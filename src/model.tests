@@ -111,7 +111,7 @@ fn World.call(edit self, name: Str, arguments: [Value], at: Size) -> Value {
   }
 
   :returned(result, return_at) = @block(edit locals, function.body) else return :nil
-  if not @helpers.has(name) { @escape(result, :returned, return_at) }
+  if not @helpers.has(name) { @escape(result, :returned(name), return_at) }
   result
 }
 

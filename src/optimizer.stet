@@ -1,6 +1,6 @@
 // Puts the passes together.
 import graph
-import ./calls { Survey }
+import ./calls { Extent, Survey }
 import ./fates { Fates }
 import ./inliner
 import ./lowering
@@ -8,12 +8,12 @@ import ./nesting
 import ./rewriter
 import ./syntax { Function, Program }
 
-pub data Optimized { program: Program, fates: Fates }
+pub data Optimized { program: Program, fates: Fates, extents: Map<Text, Extent> }
 
 // The program must have been checked.
 pub fn optimize(program: Program, through_calls: Bool = false) -> Optimized {
   survey = if through_calls { calls.survey(program) } else { Survey {} }
-  var optimized = Optimized { program, fates: Map() }
+  var optimized = Optimized { program, fates: Map(), extents: survey.extents }
 
   // This only stays if it's called.
   nest = nesting.free_name(program)
@@ -25,7 +25,7 @@ pub fn optimize(program: Program, through_calls: Bool = false) -> Optimized {
   kept = graph.reachable(needed, name => {
     if may_gain(optimized.program.functions[name], survey) {
       inlined = inliner.inline_calls(program, survey, name, nest)
-      rewritten = rewriter.rewrite(program, inlined, edit optimized.fates)
+      rewritten = rewriter.rewrite(program, name, inlined, edit optimized.fates)
       optimized.program.functions[name] = lowering.lower(program, rewritten)
     }
 

@@ -15,6 +15,7 @@ import ./tidy
 import ./writes
 
 type Rewriter {
+  name: Text,  // the function's
   places: Places,
   facts: Facts,
   mentions: Map<PlaceId, Int>,  // how often the function names each variable that holds a record
@@ -27,17 +28,17 @@ type Rewriter {
 }
 
 // The function must have been hoisted. This adds the fate of each `new` in it to `found`.
-pub fn rewrite(program: Program, function: Function, edit found: Fates) -> Function {
+pub fn rewrite(program: Program, name: Str, function: Function, edit found: Fates) -> Function {
   places = Places(Locals(program, function.locals))
   var mentions = Map<PlaceId, Int>()
   places.for_each_variable(function.body, place => mentions.increment(place))
 
   // A parameter's declaration is outside every block, and its value can be carried around any loop.
-  for name in function.parameters {
-    if places.of(local(name)) is some(place) { mentions.increment(place) }
+  for parameter in function.parameters {
+    if places.of(local(parameter)) is some(place) { mentions.increment(place) }
   }
 
-  var rewriter = Rewriter { places, facts: Facts(), mentions }
+  var rewriter = Rewriter { name, places, facts: Facts(), mentions }
   rewriter.block(function.body)
 
   // A `new` in a small function may have been inlined in other functions too.
@@ -119,7 +120,7 @@ fn Rewriter.statement(edit self, statement: Statement) {
     :inlined(body) => @inlined(body)
     :leave_inlined => @leave_inlined()
     :leave(result, at) => {
-      if result is some(expr) { @hand_over(expr, Escape { route: :returned, at }) }
+      if result is some(expr) { @hand_over(expr, Escape { route: :returned(@name), at }) }
       @out.push(:leave(result.map(expr => @value(expr)), at))
       @is_reachable = false
     }
