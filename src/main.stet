@@ -15,11 +15,18 @@ import ./syntax { Program }
 
 // Replaces short-lived records with plain variables.
 type Command =
-  | rewrite(file: cli.FileOrDash)  // print the new program, and explain its records
+  // print the new program, and explain its records
+  | rewrite(file: cli.FileOrDash, Options)
   // do that, then run both and count allocations
-  | compare(file: cli.FileOrDash, numbers: List<Int>)
-  | count(file: cli.FileOrDash, numbers: List<Int>)  // compare, but print only the counts
-  | run(file: cli.FileOrDash, numbers: List<Int>)    // run a program as it's written
+  | compare(file: cli.FileOrDash, numbers: List<Int>, Options)
+  // compare, but print only the counts
+  | count(file: cli.FileOrDash, numbers: List<Int>, Options)
+  // run a program as it's written
+  | run(file: cli.FileOrDash, numbers: List<Int>)
+
+data Options {
+  through_calls: Bool,  // keep records dissolved in calls to small functions
+}
 
 Command is cli.Cli
 
@@ -68,8 +75,8 @@ fn comments(lines: [Text]) -> Text { lines.map(line => "// {line}\n").join("") }
 // The new program's text, the program that's read back from it, and the lines that explain it.
 data Rewritten { text: Text, program: Program, explanation: List<Text> }
 
-fn rewrite(source: Source) -> Rewritten {
-  optimized = optimizer.optimize(source.program)
+fn rewrite(source: Source, options: Options) -> Rewritten {
+  optimized = optimizer.optimize(source.program, options.through_calls)
   text = printer.print(optimized.program)
   program = checker.read_program(text) catch e {
     fail Failure.bad_rewrite("the new program can't be read back: {e.message}")
@@ -80,8 +87,8 @@ fn rewrite(source: Source) -> Rewritten {
 }
 
 // Prints the new program and its explanation, and returns that program.
-fn show_rewrite(source: Source) -> Program {
-  rewritten = rewrite(source)
+fn show_rewrite(source: Source, options: Options) -> Program {
+  rewritten = rewrite(source, options)
   io.write_stdout(rewritten.text)
   io.write_stdout("\n" + comments(rewritten.explanation))
   rewritten.program
@@ -98,21 +105,21 @@ fn counts(original: Program, rewritten: Program, numbers: [Int]) -> Text {
   comments(lines)
 }
 
-fn compare(source: Source, numbers: [Int]) {
+fn compare(source: Source, numbers: [Int], options: Options) {
   check_arguments(source.program, numbers)
-  io.write_stdout("\n" + counts(source.program, show_rewrite(source), numbers))
+  io.write_stdout("\n" + counts(source.program, show_rewrite(source, options), numbers))
 }
 
-fn count(source: Source, numbers: [Int]) {
+fn count(source: Source, numbers: [Int], options: Options) {
   check_arguments(source.program, numbers)
-  io.write_stdout(counts(source.program, rewrite(source).program, numbers))
+  io.write_stdout(counts(source.program, rewrite(source, options).program, numbers))
 }
 
 fn obey(command: Command) {
   match command {
-    :rewrite(file) => _ = show_rewrite(load(file))
-    :compare(file, numbers) => compare(load(file), numbers)
-    :count(file, numbers) => count(load(file), numbers)
+    :rewrite(file, options) => _ = show_rewrite(load(file), options)
+    :compare(file, numbers, options) => compare(load(file), numbers, options)
+    :count(file, numbers, options) => count(load(file), numbers, options)
     :run(file, numbers) => run(load(file), numbers)
   }
 }
