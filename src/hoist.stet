@@ -7,13 +7,25 @@
 //
 // So whatever a statement hands over, it hands over every time that it completes.
 import ./locals { Locals }
-import ./syntax { Expr, Function, Program, Statement, local, set }
+import ./syntax { Expr, Function, Program, Statement, Type, local, set }
 
-type Hoister { locals: Locals, inlined: read Set<Text> }
+type Hoister {
+  locals: Locals,
+  inlined: read Set<Text>,
+  reuses: Bool,
+  variables: Map<(Text, Type, Int), Text> = Map(),  // the first, second and so on of each kind
+  in_use: Map<(Text, Type), Int> = Map(),  // how many of each kind the current statement has taken
+}
 
-// `inlined` has the functions whose calls are to be inlined.
-pub fn hoist(program: Program, function: Function, inlined: Set<Text> = Set()) -> Function {
-  var hoister = Hoister { locals: Locals(program, function.locals), inlined }
+// `inlined` has the functions whose calls are to be inlined. With `reuses`, each statement uses
+// again the variables that were added for earlier ones.
+pub fn hoist(
+  program: Program,
+  function: Function,
+  inlined: Set<Text> = Set(),
+  reuses: Bool = false,
+) -> Function {
+  var hoister = Hoister { locals: Locals(program, function.locals), inlined, reuses }
   body = hoister.block(function.body)
   Function { ..function, locals: hoister.locals.slots, body }
 }
@@ -21,6 +33,7 @@ pub fn hoist(program: Program, function: Function, inlined: Set<Text> = Set()) -
 fn Hoister.block(edit self, statements: [Statement]) -> List<Statement> {
   var out = List<Statement>()
   for each in statements {
+    if @reuses { @in_use.clear() }
     last = @statement(each, edit out)
     out.push(last)
   }
@@ -58,6 +71,13 @@ fn Hoister.statement(edit self, original: Statement, edit out: List<Statement>) 
   }
 }
 
+// Returns a variable that's only needed until the current statement's own operands have been used.
+fn Hoister.variable(edit self, wanted: Str, type: Type) -> Text {
+  kind: (Text, Type) = (wanted, type)
+  @in_use.increment(kind)
+  @variables.get_or_insert_by((kind.0, kind.1, @in_use[kind]), () => @locals.add(wanted, type))
+}
+
 fn chooses_record(locals: Locals, expr: Expr) -> Bool {
   expr.kind is :choice and locals.is_record(expr)
 }
@@ -86,7 +106,7 @@ fn Hoister.value(edit self, expr: Expr, edit out: List<Statement>) -> Expr {
       left = @value(expr.operands[0], edit out)
       right = @apart(expr.operands[1])
       if not right.needs_branch(@locals) { return Expr(expr.kind, [left, right.value], expr.at) }
-      name = @locals.add("test", :bool)
+      name = @variable("test", :bool)
       goes_on = if expr.kind is :binary(:both) { local(name) } else { syntax.negation(local(name)) }
       out.push(set(name, left))
       out.push(:branch(goes_on, right.into(name), []))
@@ -103,13 +123,13 @@ fn Hoister.value(edit self, expr: Expr, edit out: List<Statement>) -> Expr {
       }
 
       type = @locals.type_of(expr)
-      name = @locals.add("chosen", type)
+      name = @variable("chosen", type)
       out.push(:branch(condition, yes.into(name), no.into(name)))
       local(name)
     }
     :call(function) if @inlined.has(function) => {
       call = @call(expr, edit out)
-      name = @locals.add("{function}_result", @locals.type_of(expr))
+      name = @variable("{function}_result", @locals.type_of(expr))
       out.push(set(name, call))
       local(name)
     }
@@ -155,7 +175,7 @@ fn Hoister.operands(
 fn Hoister.hold(edit self, expr: Expr, edit out: List<Statement>) -> Expr {
   if expr.kind is :number(_) | :truth(_) | :nil | :text(_) | :local(_) { return expr }
   type = @locals.type_of(expr)
-  name = @locals.add("held", type)
+  name = @variable("held", type)
   out.push(set(name, expr))
   local(name)
 }

@@ -4,12 +4,13 @@ import ./calls { Survey }
 import ./hoist
 import ./locals { Locals }
 import ./nesting
-import ./syntax { Expr, Function, Program, Statement, local, set }
+import ./syntax { Expr, Function, Program, Statement, Type, local, set }
 
 type Inliner {
   locals: Locals,
   survey: read Survey,
   nest: Text?,  // the function that stands in for each inlined call, if those have to be counted
+  variables: Map<(Text, Text?), Text> = Map(),  // the latest copy of each function's variables
   loop_count: Size = 0,
 }
 
@@ -23,11 +24,12 @@ data Frame {
 // Returns the function, hoisted, with an `:inlined` statement for each call that's seen through.
 // `nest` is the name of the function that nesting.stet adds.
 pub fn inline_calls(program: Program, survey: Survey, name: Str, nest: Str) -> Function {
-  hoisted = hoist.hoist(program, program.functions[name], survey.record_helpers)
+  is_deep = survey.deep.has(name)
+  hoisted = hoist.hoist(program, program.functions[name], survey.record_helpers, reuses: is_deep)
   var inliner = Inliner {
     locals: Locals(program, hoisted.locals),
     survey,
-    nest: if survey.deep.has(name) { nest } else { none },
+    nest: if is_deep { nest } else { none },
   }
 
   body = inliner.block(hoisted.body, Frame {})
@@ -95,7 +97,7 @@ fn Inliner.call(edit self, call: Expr, wanted: Text?, caller: Frame) -> Statemen
   var frame = Frame { depth: caller.depth + 1, result: wanted }
   callee = hoist.hoist(@locals.program, @locals.program.functions[name], @inlined_at(frame.depth))
   if wanted is none and callee.result is some(slot) {
-    frame.result = @locals.add("{name}_result", slot.type)
+    frame.result = @variable(name, none, slot.type)
   }
 
   var body = List<Statement>()
@@ -105,7 +107,7 @@ fn Inliner.call(edit self, call: Expr, wanted: Text?, caller: Frame) -> Statemen
       // Neither can change during the call, so the caller's variable can serve for both.
       frame.names[parameter] = variable
     } else {
-      frame.names[parameter] = @locals.add("{name}_{parameter}", callee.locals[parameter].type)
+      frame.names[parameter] = @variable(name, parameter, callee.locals[parameter].type)
       body.push(set(frame.names[parameter], argument))
     }
   }
@@ -113,11 +115,23 @@ fn Inliner.call(edit self, call: Expr, wanted: Text?, caller: Frame) -> Statemen
   if @nest is some(nest) { body.push(nesting.call(nest, Expr(:number(frame.depth)))) }
   for variable, slot in callee.locals {
     if not frame.names.has(variable) {
-      frame.names[variable] = @locals.add("{name}_{variable}", slot.type)
+      frame.names[variable] = @variable(name, variable, slot.type)
     }
   }
 
   :inlined(body + @block(callee.body, frame))
+}
+
+// Returns a variable that stands for one of a function's own, or else for its unwanted result.
+// Where a million calls may be open, all copies of a function share theirs, to keep each call's
+// memory small. Elsewhere each has its own, which the rewriter can forget sooner.
+fn Inliner.variable(edit self, function: Str, original: Text?, type: Type) -> Text {
+  key: (Text, Text?) = (function, original)
+  if @nest is none or not @variables.has(key) {
+    @variables[key] = @locals.add("{function}_{original else "result"}", type)
+  }
+
+  @variables[key]
 }
 
 fn assigns(block: [Statement], variable: Str) -> Bool {

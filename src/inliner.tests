@@ -55,8 +55,8 @@ test "any other return becomes a break, with a flag if it's inside a loop" {
 
   h = `fn h(p: P) { while p != nil { return } print(1) }`
   expect inlined_main(h, `var p = g h(p)`)
-    == `var p = g while true { var returned = false while p != nil { returned = true break } `
-      + `if returned { break } print(1) break }`
+    == `var returned = false var p = g while true { while p != nil { returned = true break } `
+      + `if returned { break } print(1) break } returned = false`
 }
 
 test "in a recursion, each inlined call is counted, and none stays inside it" {
@@ -64,6 +64,20 @@ test "in a recursion, each inlined call is counted, and none stays inside it" {
   expect inlined_main(functions, `n = f(g) main(h(n))`)
     == `var f_p = g nest(1) var h_k = f_p.x nest(2) var f_h_result = h_k n = f_h_result main(h(n))`
   expect inlined_main(functions, `n = f(g)`) == `var f_p = g n = h(f_p.x)`
+}
+
+test "in a recursion, more calls need no more variables" {
+  functions = `
+    fn f(p: P): P { var q = p while q.x > 0 { return q } return nil }
+    fn h(p: P): int { return p.x }
+    `
+  line = `print(g.x + h(f(g)), n > 0 and f(g) == f(g)) f(g) `
+  counts = [1, 5].map(lines => {
+    source = "record P \{ x: int } global g: P {functions} fn main(n: int) \{ {line.repeat(lines)} main(n) }"
+    checker.read_program(inlined(source)).functions["main"].locals.size
+  })
+
+  expect counts[0] == counts[1]
 }
 
 test "random programs behave as they did" {
