@@ -67,6 +67,17 @@ fn measure(program: Program, groups: [List<Text>]) -> Map<Text, Extent> {
 
 // `called` has an item for each call that's written in the function.
 fn extent(statement_count: Size, called: [Extent]) -> Extent {
+  // A function is small exactly when all that it calls is, and the total is at most 100.
+  spec total = statement_count + called.sum(callee => size_of(callee))
+  claim result
+    == if called.has(:recursive) {
+      Extent.recursive
+    } else if called.has(:too_large) or total > 100 {
+      Extent.too_large
+    } else {
+      Extent.small(total)
+    }
+
   if called.has(:recursive) { return :recursive }
   var size: Int = statement_count
   for callee in called {
@@ -75,6 +86,10 @@ fn extent(statement_count: Size, called: [Extent]) -> Extent {
   }
 
   if size <= max_small_size { :small(size) } else { :too_large }
+}
+
+spec fn size_of(extent: Extent) -> Int {
+  if extent is :small(size) { size } else { 0 }
 }
 
 fn deep_functions(program: Program, groups: [List<Text>]) -> Set<Text> {

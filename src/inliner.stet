@@ -3,6 +3,7 @@
 import ./calls { Survey }
 import ./hoist
 import ./locals { Locals }
+import ./meaning { Era, World, ask, evaluate }
 import ./nesting
 import ./syntax { Expr, Function, Program, Statement, Type, local, set }
 
@@ -37,11 +38,71 @@ pub fn inline_calls(program: Program, survey: Survey, name: Str, nest: Str) -> F
 }
 
 fn renamed(expr: Expr, names: Map<Text, Text>) -> Expr {
+  // The copy gives the original's answer, makes the same calls and stops in the same cases.
+  claim every callee: World, caller: World, era: Era {
+    if stands_for(caller, callee, names) {
+      evaluate(result, caller, era) == evaluate(expr, callee, era)
+    }
+  }
+
   if expr.kind is :local(name) and names.get(name) is some(other) {
     return Expr(:local(other), [], expr.at)
   }
 
-  Expr(expr.kind, expr.operands.map(operand => renamed(operand, names)), expr.at)
+  var operands = List<Expr>()
+  for i, operand in expr.operands {
+    invariant operands.size == i
+    invariant every callee: World, caller: World {
+      if stands_for(caller, callee, names) {
+        every j in 0..i {
+          every era: Era {
+            evaluate(operands[j], caller, era) == evaluate(expr.operands[j], callee, era)
+          }
+        }
+      }
+    }
+
+    operands.push(renamed(operand, names))
+  }
+
+  copied = Expr(expr.kind, operands, expr.at)
+  prove every callee: World, caller: World, era: Era {
+    if stands_for(caller, callee, names) {
+      ask(copied, 0, caller, era) == ask(expr, 0, callee, era)
+    }
+  } by {
+    same_arguments(expr, copied, callee, caller, 0, era)
+  }
+
+  copied
+}
+
+// Says whether each of the callee's variables has its value in the caller's variable for it.
+spec fn stands_for(caller: World, callee: World, names: Map<Text, Text>) -> Bool {
+  identical(caller.outside, callee.outside)
+    and identical(caller.unbuilt_fields, callee.unbuilt_fields)
+    and every name: Text {
+      caller.local(names.get(name) else name) == callee.local(name)
+    }
+}
+
+proof fn same_arguments(from: Expr, to: Expr, callee: World, caller: World, index: Int, era: Era) {
+  require identical(caller.outside, callee.outside)
+  require from.kind == to.kind, from.operands.size == to.operands.size
+  require every i in 0..from.operands.size {
+    every at: Era {
+      evaluate(to.operands[i], caller, at) == evaluate(from.operands[i], callee, at)
+    }
+  }
+
+  claim ask(to, index, caller, era) == ask(from, index, callee, era)
+  decreases from.operands.size - index
+
+  if 0 <= index < from.operands.size {
+    if evaluate(from.operands[index], callee, era) is :gives(value, next) {
+      same_arguments(from, to, callee, caller, index + 1, callee.outside.pass(value, next))
+    }
+  }
 }
 
 // Returns the functions to inline at this depth. A call that stayed inside an inlined one would be
