@@ -43,9 +43,10 @@ With `--through-calls`:
   its statements at any depth, plus the callee's size for each call that's written in it.
 - Each call to a small function that takes or returns a record is replaced by the function's body.
   Its variables are named after the function, as in `sub_a`. The limit on nesting covers the result.
-- A replaced call still counts toward the million nested calls. Where a run could get that deep, the
-  new program calls an added function, `nest`, in its place. The calls that are inside it are then
-  replaced too, even if they pass no record. Every other call that passes no record stays a call.
+- A replaced call still counts toward the million nested calls. Where a run could get that deep (in
+  or below a recursion, or 999,900 functions down a chain), the new program calls an added function,
+  `nest`, in its place. The calls that are inside it are then replaced too, even if they pass no record.
+  Every other call that passes no record stays a call.
 - A small function that the new program doesn't call is left out, except `main`. If no call reaches
   it, its `new`s are "never reached". A function that isn't small always stays, with what it calls.
 - Each `new` is listed once, with the reasons from all the calls that reach it. A reason that's a call

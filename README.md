@@ -2,7 +2,7 @@
 
 An optimizer that replaces short-lived records with plain variables. It builds a real record only in
 the runs where the record escapes: it's passed to a function, returned, or stored in a global or in
-a real record.
+a real record. With `--through-calls`, a call to a small function isn't an escape.
 
     stet build -o tmp/dissolve
     tmp/dissolve rewrite examples/rare.rec               # the new program, and why its records remain
@@ -61,6 +61,25 @@ The numbers only appear where the answer depends on the path that a run takes.
 A record that's put in a field of a dissolved record stays dissolved if it's small: at most 32
 fields, counting those of the records that it can hold. A linked record, such as a list's node, isn't.
 
+## Seeing through calls
+
+`rewrite`, `compare` and `count` take `--through-calls`. A record that's passed to a small function,
+or returned from one, then stays dissolved. This walk goes from 2,000,001 records to 10:
+
+    tmp/dissolve count --through-calls examples/walk.rec 1000000
+
+A function's size is the number of its statements, at any depth, plus the size of the function called
+for each call that's written in it. It's small if that's at most 100, and it can't reach a recursion.
+The explanation says why any other function wasn't seen through:
+
+    //   6:37 new Point: built at once, since it's
+    //       passed to `walk` on line 6 (`walk` can reach a recursion)
+
+The body of a small function that takes or returns a record goes in place of each call to it, and a
+small function that's no longer called is left out. In or below a recursion, you'll see calls such as
+`nest(2)`. They only nest as deep as the original's call did, so that a run which goes past a million
+nested calls stops at the same point.
+
 ## The language
 
     record Point { x: int, y: int }     // a field is an int, a bool or a record
@@ -105,6 +124,8 @@ no harm is only tested.
   This supposes that the records inside it were built first.
 - A negated condition gives the opposite answer, with the same calls and errors.
 - A calculation that's judged safe to drop can't stop the program, make a call or allocate.
+- An expression that's copied from a small function gives the same answer, makes the same calls and
+  stops with the same error, supposing that the caller's variables for it hold the function's values.
 
 **Proved of the rest**
 - The analysis's bookkeeping: which names may or must share an unbuilt record, which are otherwise nil,
@@ -112,29 +133,35 @@ no harm is only tested.
   assignment, a build, a test of a serial number or a meeting of two paths. Its list of a record's
   other names misses none, and its list of the `new`s has the right one.
 - A variable that the optimizer adds never has the name of an existing variable or global, and no two
-  fields or serial numbers share one.
+  fields or serial numbers share one. `nest` never has the name of an existing function.
+- Given a function's count of statements and what's known of each function that it calls, it's judged
+  small, too large or recursive as above. Counting those, and finding recursions, is only tested.
 - The interpreter's `+ - * / %` and comparisons of ints are exact, or stop with the right error.
 - Given the results of two runs, `compare` gives counts exactly when they printed the same, ended
   the same way, and the new one allocated no more of any record type. Running them is only tested.
 
 **Checked each time**
-- `rewrite` and `compare` parse and type-check the new program's text before they print it.
-- `compare` runs that text and the original, on the numbers that you give, and compares them as above.
+- `rewrite`, `compare` and `count` parse and type-check the new program's text before they print.
+- `compare` and `count` run that text and the original, on your numbers, and compare them as above.
 
 **Only tested**
 
 Hand-written cases and 5,000 random programs run in both versions on a separate, plain interpreter,
 which watches how the original's records escape. 2,000 of them have random record types (empty,
 linked, or on either side of 32 fields), names that clash with the optimizer's, and extreme numbers.
+3,000 run with `--through-calls`, of which 2,000 are further ones whose functions call each other.
 - That the rewrite as a whole is right: the same output and errors, the same answers to `==`, changes
   seen through every name, and no more allocations of any type. Nothing else checks what the proofs
   suppose, or the other steps: moving parts of expressions into statements, creating and assigning
   unbuilt records, choosing where to build and with which fields, carrying the analysis through
   branches, loops and records inside records, finding unused variables, and printing.
+- The rest of inlining: passing arguments and results, `return`, sharing variables between calls and
+  leaving functions out. That a run which goes too deep stops at the same point is tried at a million
+  calls by hand-written cases, and at limits of 1 to 5 by 500 random programs.
 - That it builds nothing needlessly. A run of the new program that ends without an error has to
   allocate exactly as many records of each type as escaped.
 - That the explanation is true. The first way in which each record escaped is among its reasons, none
   escapes that's "never built", and no `new` runs that's "never reached".
 
 test/crowds.sh checks that each kind of statement is rewritten in seconds when 120 names may all share
-their records.
+their records. test/calls.sh does so for a `main` with calls on each of 300 lines.
