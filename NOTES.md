@@ -2,6 +2,11 @@
 
 ## Open questions about the spec
 - **The spec doesn't give the language.** README.md defines it.
+- **Some of a helper's copies can't go,** though the ticket names no exception. One stays if what it
+  copied may be set before it's read (rule 1), or if it's `nil` and a field of it is used, since
+  `nil.x` isn't in the language (rule 6). Of such a chain, the first stays and the rest read it.
+- **Does `var f_result = 0` at a function's top set the variable?** It's taken to, so one that's
+  declared there and assigned once more is set on two lines, and stays.
 
 ## Rules that must always hold
 They hold with and without `--through-calls`.
@@ -43,6 +48,17 @@ With `--through-calls`:
   its statements at any depth, plus the callee's size for each call that's written in it.
 - Each call to a small function that takes or returns a record is replaced by the function's body.
   Its variables are named after the function, as in `sub_a`. The limit on nesting covers the result.
+- A helper's variables are those that are named after it in this way: its parameters, its own
+  variables, its result, and the fields and serial numbers of their records. The caller's aren't,
+  whatever their names, and nor are its `held`, `test`, `chosen`, `fresh`, `serial` and `returned`.
+- A helper's variable is left out if just one line sets it, to a bare variable, global, number, `true`,
+  `false` or `nil`. What it repeats is written wherever it was read, and a chain goes as a whole.
+  The other lines keep their order and their names, and nothing is worked out afterward, so
+  `true ? a : b` or an empty `if` may be printed. The explanation and the counts aren't affected.
+- Whether a copy's source may be set before a read goes by the paths through the code, taking any test
+  to go either way. A call sets a global only if its function, or one that it can reach, assigns to it.
+- In or below a recursion, all calls to a helper share its variables. So those of a helper that's
+  called twice in one such function are often set on several lines, and stay.
 - A replaced call still counts toward the million nested calls. Where a run could get that deep (in
   or below a recursion, or 999,900 functions down a chain), the new program calls an added function,
   `nest`, in its place. The calls that are inside it are then replaced too, even if they pass no record.
