@@ -72,10 +72,13 @@ fn Hoister.statement(edit self, original: Statement, edit out: List<Statement>) 
 }
 
 // Returns a variable that's only needed until the current statement's own operands have been used.
-fn Hoister.variable(edit self, wanted: Str, type: Type) -> Text {
+fn Hoister.variable(edit self, wanted: Str, type: Type, is_for_call: Bool = false) -> Text {
   kind: (Text, Type) = (wanted, type)
   @in_use.increment(kind)
-  @variables.get_or_insert_by((kind.0, kind.1, @in_use[kind]), () => @locals.add(wanted, type))
+  @variables.get_or_insert_by(
+    (kind.0, kind.1, @in_use[kind]),
+    () => @locals.add(wanted, type, is_for_call),
+  )
 }
 
 fn chooses_record(locals: Locals, expr: Expr) -> Bool {
@@ -129,7 +132,7 @@ fn Hoister.value(edit self, expr: Expr, edit out: List<Statement>) -> Expr {
     }
     :call(function) if @inlined.has(function) => {
       call = @call(expr, edit out)
-      name = @variable("{function}_result", @locals.type_of(expr))
+      name = @variable("{function}_result", @locals.type_of(expr), is_for_call: true)
       out.push(set(name, call))
       local(name)
     }

@@ -189,7 +189,7 @@ fn Inliner.call(edit self, call: Expr, wanted: Text?, caller: Frame) -> Statemen
 fn Inliner.variable(edit self, function: Str, original: Text?, type: Type) -> Text {
   key: (Text, Text?) = (function, original)
   if @nest is none or not @variables.has(key) {
-    @variables[key] = @locals.add("{function}_{original else "result"}", type)
+    @variables[key] = @locals.add("{function}_{original else "result"}", type, is_for_call: true)
   }
 
   @variables[key]

@@ -1,7 +1,9 @@
 import ./checker
+import ./fates { Fates }
 import ./lowering
 import ./model
 import ./printer
+import ./rewriter
 import ./samples
 
 // Inlines the calls in each function of a program, and returns its text.
@@ -78,6 +80,23 @@ test "in a recursion, more calls need no more variables" {
   })
 
   expect counts[0] == counts[1]
+}
+
+test "the variables that are added for a call are marked, along with their fields and ids" {
+  program = checker.read_program(`
+    record P { x: int }
+    record L { a: P }
+    global g: int
+    fn f(l: L): P { var k = g return l.a }
+    fn main(f_own: int) { var f_p: P = nil print(g + f(new L { a: f_p }).x) }
+    `)
+  function = inline_calls(program, calls.survey(program), "main", "nest")
+  var found: Fates = Map()
+  slots = rewriter.rewrite(program, "main", function, edit found).locals
+  expect slots.filter((_, slot) => not slot.is_for_call).keys().sorted().join(" ")
+    == "f_own f_p f_p_id f_p_x held serial"
+  expect slots.filter((_, slot) => slot.is_for_call).keys().sorted().join(" ")
+    == "f_k f_l f_l_a f_l_a_id f_l_a_x f_l_id f_result f_result_id f_result_x"
 }
 
 test "random programs behave as they did" {

@@ -13,7 +13,7 @@ pub fn Locals.new(program: Program, take slots: Map<Text, Slot>) -> Locals {
 }
 
 // Adds a variable, and returns its name. That's `wanted`, with a number after it if it's taken.
-pub fn Locals.add(edit self, wanted: Str, take type: Type) -> Text {
+pub fn Locals.add(edit self, wanted: Str, take type: Type, is_for_call: Bool = false) -> Text {
   // A new variable never takes over one that the program already has.
   claim not (old @slots).has(result) and not @program.globals.has(result)
 
@@ -29,7 +29,7 @@ pub fn Locals.add(edit self, wanted: Str, take type: Type) -> Text {
     name = "{wanted}{suffix}"
   }
 
-  @slots[name] = Slot { type, at: 0 }
+  @slots[name] = Slot { type, at: 0, is_for_call }
   name
 }
 

@@ -69,6 +69,7 @@ fn Places.add(edit self, root: Str, variable: Str, record: Str) -> PlaceId {
 
   claim @grew_from(old self) and 0 <= result < @all.size and @all[result].variable == variable
 
+  is_for_call = @locals.slots[variable].is_for_call
   slots = copy @locals.program.records[record].fields
   var fields = Map<Text, Text>(), inner = Map<Text, PlaceId>()
   for field, slot in slots {
@@ -87,13 +88,13 @@ fn Places.add(edit self, root: Str, variable: Str, record: Str) -> PlaceId {
       not _rest.has(name) and 0 <= place < @all.size and fields.get(name) == @all[place].variable
     }
 
-    fields[field] = @locals.add("{variable}_{field}", slot.type)
+    fields[field] = @locals.add("{variable}_{field}", slot.type, is_for_call)
     if slot.type is :record(held) and is_small(@locals.program, held) {
       inner[field] = @add(root, fields[field], held)
     }
   }
 
-  id = @locals.add("{variable}_id", :int)
+  id = @locals.add("{variable}_id", :int, is_for_call)
   @all.push(Place { record, root, variable, id, fields, inner })
   @all.size - 1
 }

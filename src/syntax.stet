@@ -75,8 +75,12 @@ pub type Statement =
   | inlined(body: List<Statement>)  // a function's body, in place of a call to it
   | leave_inlined                   // jumps to the end of the nearest one
 
-// A field, a parameter or a global.
-pub data Slot { type: Type, at: Size }
+// A field, a variable or a global.
+pub data Slot {
+  type: Type,
+  at: Size,
+  is_for_call: Bool = false,  // it was added for an inlined call, and is named after the function
+}
 
 pub data Record { fields: Map<Text, Slot> }
 
