@@ -1,17 +1,31 @@
 // Puts the passes together.
 import graph
 import ./calls { Extent, Survey }
+import ./copies
 import ./fates { Fates }
 import ./inliner
 import ./lowering
 import ./nesting
 import ./rewriter
-import ./syntax { Function, Program }
+import ./syntax { Function, Program, Statement }
 
 pub data Optimized { program: Program, fates: Fates, extents: Map<Text, Extent> }
 
 // The program must have been checked.
 pub fn optimize(program: Program, through_calls: Bool = false) -> Optimized {
+  var unlowered = Map<Text, List<Statement>>()
+  var optimized = dissolve(program, through_calls, edit unlowered)
+  copies.leave_out(edit optimized.program, unlowered)
+  optimized
+}
+
+// Does all but leave out the helpers' copies. With `through_calls`, this adds to `unlowered` the
+// body of each function that it rewrites, as it was before its inlined calls were lowered.
+pub fn dissolve(
+  program: Program,
+  through_calls: Bool,
+  edit unlowered: Map<Text, List<Statement>>,
+) -> Optimized {
   survey = if through_calls { calls.survey(program) } else { Survey {} }
   var optimized = Optimized { program, fates: Map(), extents: survey.extents }
 
@@ -27,6 +41,7 @@ pub fn optimize(program: Program, through_calls: Bool = false) -> Optimized {
       inlined = inliner.inline_calls(program, survey, name, nest)
       rewritten = rewriter.rewrite(program, name, inlined, edit optimized.fates)
       optimized.program.functions[name] = lowering.lower(program, rewritten)
+      if through_calls { unlowered[name] = rewritten.body }
     }
 
     calls.callees(optimized.program.functions[name])

@@ -66,15 +66,16 @@ type Writer {
   depth: Int = 1,
 }
 
-fn function_text(name: Str, function: Function) -> Text {
+// Returns the lines that are printed at the top of a function, before its body.
+pub fn declarations(function: Function) -> List<Statement> {
   var draft = Writer { locals: function.locals, scope: Set.of(function.parameters) }
   draft.block(function.body)
+  draft.read_out_of_scope.map(local => syntax.set(local, zero(function.locals[local].type)))
+}
 
+fn function_text(name: Str, function: Function) -> Text {
   var writer = Writer { locals: function.locals, scope: Set.of(function.parameters) }
-  for local in draft.read_out_of_scope {
-    writer.statement(:assign(Expr(:local(local)), zero(function.locals[local].type)))
-  }
-
+  for declaration in declarations(function) { writer.statement(declaration) }
   writer.block(function.body)
   parameters = function.parameters.map(local => declared(local, function.locals[local])).join(", ")
   result: Text = if function.result is some(slot) { ": {slot.type.spelling()}" } else { "" }
