@@ -1,7 +1,10 @@
 import ./checker
+import ./copies_model { Edited }
 import ./model
 import ./optimizer
 import ./printer
+import ./samples
+import ./shuffles
 
 const declarations = `
   record P { x: int, y: int }
@@ -155,4 +158,27 @@ test "the declarations at the top keep their order, and count as lines that set 
   expect new_main(functions, `f(nil, n)`).starts_with(`var f_a = 0 var f_b = 0 if`)
   expect new_main(`fn f(p: P): int { while true { if g == 0 { return 7 } } }`, `print(f(nil))`)
     .starts_with(`var returned = false var f_result = 0 while`)
+}
+
+// Expects the new program to be the model's, to the letter.
+fn check_with_model(source: Str) -> Edited {
+  program = checker.read_program(source)
+  var unlowered = Map<Text, List<Statement>>()
+  with_copies = optimizer.dissolve(program, true, edit unlowered).program
+  edited = copies_model.leave_out(printer.print(with_copies), program.functions.keys())
+  expect printer.print(optimizer.optimize(program, through_calls: true).program) == edited.text
+  edited
+}
+
+test "random programs lose just the lines that the model drops" {
+  set_time_limit(120s)
+  all = List.filled_by(1000, seed => check_with_model(shuffles.program(seed)))
+  expect all.sum(it => it.dropped) > 4000
+  expect all.sum(it => it.stale) > 300 and all.sum(it => it.nil_owners) > 20
+}
+
+test "programs with records inside records lose just the lines that the model drops" {
+  set_time_limit(120s)
+  all = List.filled_by(100, seed => check_with_model(samples.program_with_calls(seed)))
+  expect all.sum(it => it.dropped) > 1000
 }

@@ -3,6 +3,7 @@ import ./model { Allocation, Observed }
 import ./oddities
 import ./printer
 import ./samples
+import ./shuffles
 
 // Checks the rules on one run, and returns how many records the new program allocated.
 fn check_rules(source: Str, arguments: [Int], through_calls: Bool = false) -> Int {
@@ -358,4 +359,11 @@ test "a random program that nests too many calls stops at the same point" {
   }
 
   expect stopped > 50
+}
+
+test "programs whose helpers move values about keep every rule" {
+  set_time_limit(120s)
+  for seed in 0..3000 {
+    _ = check_rules(shuffles.program(seed), [seed % 7], through_calls: true)
+  }
 }
