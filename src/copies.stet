@@ -1,9 +1,10 @@
 // Leaves out the helpers' variables that only repeat something else. This comes after every other
 // pass, so that what stays has the order and the names that it would have had anyway.
+import ./meaning { Era, World, ask, evaluate, same_arguments }
 import ./printer
 import ./setters
 import ./stale
-import ./syntax { Expr, Program, Slot, Statement, local }
+import ./syntax { Expr, Kind, Program, Slot, Statement, local }
 
 // A copy is a helper's variable that just one line sets, to a bare value. In a chain of them, each
 // is only read while the first is in scope, and so always has its value.
@@ -71,6 +72,19 @@ fn nil_owners(body: [Statement], chains: Map<Text, Chain>) -> Set<Text> {
 // Returns what to write in place of each copy that can go. `needed` has the first of each chain
 // that can't go as a whole.
 fn needless(chains: Map<Text, Chain>, needed: Set<Text>) -> Map<Text, Expr> {
+  // Only copies go, and they all do but the first of each chain that's needed.
+  claim every name: Text {
+    result.has(name)
+      == (chains.get(name) is some(chain) and not (name == chain.first and needed.has(name)))
+  }
+
+  // The source of a chain that's needed is never read in its place.
+  claim every name, repeated in result {
+    chains.get(name) is some(chain)
+      and repeated.kind
+        == if needed.has(chain.first) { Kind.local(chain.first) } else { chain.source.kind }
+  }
+
   var repeats = Map<Text, Expr>()
   for name, chain in chains {
     if not needed.has(chain.first) {
@@ -106,6 +120,49 @@ fn without(block: [Statement], repeats: Map<Text, Expr>) -> List<Statement> {
 }
 
 fn replaced(expr: Expr, repeats: Map<Text, Expr>) -> Expr {
+  // It gives the original's answer, makes the same calls and stops in the same cases.
+  claim every world: World, era: Era {
+    if are_repeated(expr, repeats, world) {
+      evaluate(result, world, era) == evaluate(expr, world, era)
+    }
+  }
+
   if expr.kind is :local(name) and repeats.get(name) is some(source) { return source }
-  Expr(expr.kind, expr.operands.map(operand => replaced(operand, repeats)), expr.at)
+  var operands = List<Expr>()
+  for i, operand in expr.operands {
+    invariant operands.size == i
+    invariant every world: World {
+      if are_repeated(expr, repeats, world) {
+        every j in 0..i {
+          every era: Era {
+            evaluate(operands[j], world, era) == evaluate(expr.operands[j], world, era)
+          }
+        }
+      }
+    }
+
+    operands.push(replaced(operand, repeats))
+  }
+
+  changed = Expr(expr.kind, operands, expr.at)
+  prove every world: World, era: Era {
+    if are_repeated(expr, repeats, world) {
+      ask(changed, 0, world, era) == ask(expr, 0, world, era)
+    }
+  } by {
+    same_arguments(expr, changed, world, world, 0, era)
+  }
+
+  changed
+}
+
+// Says whether each copy that an expression reads has the value of what it repeats, in every era.
+spec fn are_repeated(expr: Expr, repeats: Map<Text, Expr>, world: World) -> Bool {
+  if expr.kind is :local(name) and repeats.get(name) is some(source) {
+    every era: Era {
+      evaluate(source, world, era) == :gives(world.local(name), era)
+    }
+  } else {
+    every i in 0..expr.operands.size { are_repeated(expr.operands[i], repeats, world) }
+  }
 }

@@ -3,7 +3,7 @@
 import ./calls { Survey }
 import ./hoist
 import ./locals { Locals }
-import ./meaning { Era, World, ask, evaluate }
+import ./meaning { Era, World, ask, evaluate, same_arguments }
 import ./nesting
 import ./syntax { Expr, Function, Program, Statement, Type, local, set }
 
@@ -84,25 +84,6 @@ spec fn stands_for(caller: World, callee: World, names: Map<Text, Text>) -> Bool
     and every name: Text {
       caller.local(names.get(name) else name) == callee.local(name)
     }
-}
-
-proof fn same_arguments(from: Expr, to: Expr, callee: World, caller: World, index: Int, era: Era) {
-  require identical(caller.outside, callee.outside)
-  require from.kind == to.kind, from.operands.size == to.operands.size
-  require every i in 0..from.operands.size {
-    every at: Era {
-      evaluate(to.operands[i], caller, at) == evaluate(from.operands[i], callee, at)
-    }
-  }
-
-  claim ask(to, index, caller, era) == ask(from, index, callee, era)
-  decreases from.operands.size - index
-
-  if 0 <= index < from.operands.size {
-    if evaluate(from.operands[index], callee, era) is :gives(value, next) {
-      same_arguments(from, to, callee, caller, index + 1, callee.outside.pass(value, next))
-    }
-  }
 }
 
 // Returns the functions to inline at this depth. A call that stayed inside an inlined one would be

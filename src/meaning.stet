@@ -101,6 +101,32 @@ pub spec fn ask(expr: Expr, index: Int, world: World, era: Era) -> Outcome {
   ask(expr, index + 1, world, world.outside.pass(value, next))
 }
 
+pub proof fn same_arguments(
+  from: Expr,
+  to: Expr,
+  callee: World,
+  caller: World,
+  index: Int,
+  era: Era,
+) {
+  require identical(caller.outside, callee.outside)
+  require from.kind == to.kind, from.operands.size == to.operands.size
+  require every i in 0..from.operands.size {
+    every at: Era {
+      evaluate(to.operands[i], caller, at) == evaluate(from.operands[i], callee, at)
+    }
+  }
+
+  claim ask(to, index, caller, era) == ask(from, index, callee, era)
+  decreases from.operands.size - index
+
+  if 0 <= index < from.operands.size {
+    if evaluate(from.operands[index], callee, era) is :gives(value, next) {
+      same_arguments(from, to, callee, caller, index + 1, callee.outside.pass(value, next))
+    }
+  }
+}
+
 pub spec fn Outside.pass(self, value: Value, era: Era) -> Era {
   @passing.get((era, value)) else era
 }
