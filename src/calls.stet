@@ -17,14 +17,18 @@ pub data Survey {
   deep: Set<Text> = Set(),
 }
 
-// The program must have been checked.
-pub fn survey(program: Program) -> Survey {
+// Each group is a recursion or a single function, and comes after the groups that it calls.
+pub fn grouped(program: Program) -> List<List<Text>> {
   edges = program.functions.keys().flat_map(name => {
     callees(program.functions[name]).map(callee => (name, callee))
   })
 
-  // Each group is a recursion or a single function, and comes after the groups that it calls.
-  groups = graph.strongly_connected_components(program.functions.keys(), edges)
+  graph.strongly_connected_components(program.functions.keys(), edges)
+}
+
+// The program must have been checked.
+pub fn survey(program: Program) -> Survey {
+  groups = grouped(program)
   extents = measure(program, groups)
   small = extents.filter((_, extent) => extent is :small(_)).keys()
   record_helpers = small.filter(name => passes_records(program.functions[name]))

@@ -13,6 +13,10 @@ test "a call may set the globals that any function it can reach assigns to, and 
     fn below(): int { b = 1 return 0 }
     fn reads() { var c = a + b p.x = c }
     `)
-  found = find(program, Set.of(["a", "b", "p"])).map((_, names) => names.keys().sorted().join(" "))
+  setters = find(program, Set.of(["a", "b", "p"]))
+  found = program.globals.keys().map(global => {
+    program.functions.keys().filter(name => setters.may_set(name, global)).sorted().join(" ")
+  })
+
   expect found == ["above main ping pong", "above below main ping pong", ""]
 }

@@ -100,7 +100,7 @@ fn Finder.value(edit self, expr: Expr, edit live: Live) {
     :call(function) => {
       for first in live {
         :global(global) = @chains[first].source.kind else continue
-        if @setters[global].has(function) { @stale.add(first) }
+        if @setters.may_set(function, global) { @stale.add(first) }
       }
 
       @values(expr.operands, edit live)

@@ -44,6 +44,23 @@ done
   repeat 300 'total = total + norm2(sub(at(#), p0))'
 } | with_helpers | expect_count 1 'more than a million calls are nested'
 
+# Of 30,000 copies of 2,000 globals, just those stay whose global is set 20,000 calls down.
+awk 'BEGIN {
+  print "record P { x: int } fn show(p: P, k: int) { print(k) }"
+  print "fn pick(p: P, k: int): int { return k }"
+  for (i = 0; i < 2000; i++) printf "global g%d: int\n", i
+  for (i = 0; i < 20000; i++) printf "fn f%d(): int { return f%d() }\n", i, i + 1
+  print "fn f20000(): int {"
+  for (i = 0; i < 2000; i += 2) printf "g%d = 1\n", i
+  print "return 0 } fn main() {"
+  for (i = 0; i < 28000; i++) printf "show(nil, g%d)\n", i % 2000
+  for (i = 0; i < 2000; i++) printf "print(pick(nil, g%d), pick(nil, f0()))\n", i
+  print "}"
+}' > globals.rec
+(ulimit -t 15; exec "$PROGRAM" rewrite --through-calls globals.rec > out)
+copies="$(grep -c ' = g[0-9]*$' out) in all, $(grep -c ' = g[0-9]*[02468]$' out) even"
+[ "$copies" = '1000 in all, 1000 even' ] || { echo "the copies that stayed: $copies"; exit 1; }
+
 # The longest chain of small functions, inside the deepest block, fits on the stack.
 {
   echo 'record P { x: int } fn f0(p: P): int { return p.x'
