@@ -80,6 +80,15 @@ small function that's no longer called is left out. In or below a recursion, you
 `nest(2)`. They only nest as deep as the original's call did, so that a run which goes past a million
 nested calls stops at the same point.
 
+A helper's variables are named after it, as in `sub_a_x`. One that's set on just one line, to a bare
+variable, global, number, `true`, `false` or `nil`, is left out, and what it repeats is written in its
+place. Your function's own variables all stay. So does a copy that's needed, because what it copied may
+be set before it's read, or because it's `nil` and a field of it is used:
+
+    var take_was = p_x
+    p_x = 0
+    print(take_was)
+
 ## The language
 
     record Point { x: int, y: int }     // a field is an int, a bool or a record
@@ -126,6 +135,8 @@ no harm is only tested.
 - A calculation that's judged safe to drop can't stop the program, make a call or allocate.
 - An expression that's copied from a small function gives the same answer, makes the same calls and
   stops with the same error, supposing that the caller's variables for it hold the function's values.
+- An expression whose copies are replaced gives the same answer, makes the same calls and stops with
+  the same error, supposing that each equals what's written in its place, and that this never changes.
 
 **Proved of the rest**
 - The analysis's bookkeeping: which names may or must share an unbuilt record, which are otherwise nil,
@@ -136,6 +147,8 @@ no harm is only tested.
   fields or serial numbers share one. `nest` never has the name of an existing function.
 - Given a function's count of statements and what's known of each function that it calls, it's judged
   small, too large or recursive as above. Counting those, and finding recursions, is only tested.
+- Given the chains of a helper's copies, and which chains are needed, every copy is chosen to go but
+  the first of a needed chain, which the rest of it then read. Finding those is only tested.
 - The interpreter's `+ - * / %` and comparisons of ints are exact, or stop with the right error.
 - Given the results of two runs, `compare` gives counts exactly when they printed the same, ended
   the same way, and the new one allocated no more of any record type. Running them is only tested.
@@ -149,7 +162,7 @@ no harm is only tested.
 Hand-written cases and 5,000 random programs run in both versions on a separate, plain interpreter,
 which watches how the original's records escape. 2,000 of them have random record types (empty,
 linked, or on either side of 32 fields), names that clash with the optimizer's, and extreme numbers.
-3,000 run with `--through-calls`, of which 2,000 are further ones whose functions call each other.
+6,000 run with `--through-calls`, of which 5,000 are further ones whose functions call each other.
 - That the rewrite as a whole is right: the same output and errors, the same answers to `==`, changes
   seen through every name, and no more allocations of any type. Nothing else checks what the proofs
   suppose, or the other steps: moving parts of expressions into statements, creating and assigning
@@ -158,10 +171,13 @@ linked, or on either side of 32 fields), names that clash with the optimizer's, 
 - The rest of inlining: passing arguments and results, `return`, sharing variables between calls and
   leaving functions out. That a run which goes too deep stops at the same point is tried at a million
   calls by hand-written cases, and at limits of 1 to 5 by 500 random programs.
+- That leaving out a helper's copies changes no run, and that just the right ones go. For 1,100 random
+  programs, the new program has to match, to the letter, a plain model that edits it a line at a time.
 - That it builds nothing needlessly. A run of the new program that ends without an error has to
   allocate exactly as many records of each type as escaped.
 - That the explanation is true. The first way in which each record escaped is among its reasons, none
   escapes that's "never built", and no `new` runs that's "never reached".
 
 test/crowds.sh checks that each kind of statement is rewritten in seconds when 120 names may all share
-their records. test/calls.sh does so for a `main` with calls on each of 300 lines.
+their records. test/calls.sh does so for a `main` with calls on each of 300 lines, and for one
+with 30,000 copies.
