@@ -115,19 +115,20 @@ program, 3 if output was lost, and 4 if the rewrite failed one of the checks bel
 ## What's proved, checked and tested
 
 The proofs are about single steps of the rewrite. That the steps add up to a right program is only
-tested. src/meaning.stet says what an expression means to the proofs, whatever its calls do.
+tested. src/meaning.stet says what an expression means to the proofs, whatever its calls do. Of the
+interpreter that runs your programs, only the arithmetic is proved to agree with it.
 
-**Proved of the code that's written**
+**Proved of the new program's code**
 
-The first three suppose that, just before that code runs, the new variables stand for the original's
-records and what the analysis knows is true. A real run keeps that only for the variables that it
-will still read: the others go stale, and a last step removes the assignments to them. That this does
-no harm is only tested.
+The first three suppose that all is well just before that code runs: the new variables hold the
+original's records, and what the optimizer knows about them is true. In a real run, that's so only of
+the variables that will still be read, since a later step removes the assignments to the others.
+That this does no harm is only tested.
 - A rewritten expression gives the original's answer, makes the same calls and stops with the same
-  error. That includes `==` and `!=` on records, and reading a field through any name. It leaves out
-  an expression that hands over an unbuilt record, or picks one by `?:`. Earlier steps remove those.
-- A change to an unbuilt record's field reaches every name for the record, and no other variable. This
-  leaves out a field that holds a small record.
+  error. That includes `==` and `!=` on records, and reading a field through any name. The proof doesn't
+  cover handing over an unbuilt record, or picking one by `?:`, which earlier steps take care of.
+- A change to an unbuilt record's field reaches every name for the record, and no other variable. The
+  proof doesn't cover a field that holds a small record.
 - A build evaluates its `new` once, gives the result to every name for the record, and clears their
   serial numbers, so the test that guards another build is false. Other records keep their numbers.
   This supposes that the records inside it were built first.
@@ -135,23 +136,26 @@ no harm is only tested.
 - A calculation that's judged safe to drop can't stop the program, make a call or allocate.
 - An expression that's copied from a small function gives the same answer, makes the same calls and
   stops with the same error, supposing that the caller's variables for it hold the function's values.
-- An expression whose copies are replaced gives the same answer, makes the same calls and stops with
-  the same error, supposing that each equals what's written in its place, and that this never changes.
+- So does an expression that reads what a helper's copies repeat, in place of the copies. This supposes
+  that each copy still equals what it repeats, and that no call in the expression changes that.
 
 **Proved of the rest**
-- The analysis's bookkeeping: which names may or must share an unbuilt record, which are otherwise nil,
-  and which `new` may have made each record. If that's true, it's still true after a `new`, an
-  assignment, a build, a test of a serial number or a meeting of two paths. Its list of a record's
-  other names misses none, and its list of the `new`s has the right one.
+- The optimizer tracks which names may or must share an unbuilt record, which are nil if they don't
+  hold one, and which `new` may have made it. If all that is true, it misses none of a record's names,
+  nor its `new`. It stays true through each single update: for a `new`, an assignment, a build, a test
+  of a serial number or a meeting of two paths. Choosing the updates for a statement is only tested.
 - A variable that the optimizer adds never has the name of an existing variable or global, and no two
-  fields or serial numbers share one. `nest` never has the name of an existing function.
+  fields or serial numbers share a variable. `nest` never has the name of an existing function.
 - Given a function's count of statements and what's known of each function that it calls, it's judged
   small, too large or recursive as above. Counting those, and finding recursions, is only tested.
-- Given the chains of a helper's copies, and which chains are needed, every copy is chosen to go but
-  the first of a needed chain, which the rest of it then read. Finding those is only tested.
-- The interpreter's `+ - * / %` and comparisons of ints are exact, or stop with the right error.
+- A helper's copies form chains, in which each repeats an earlier one. Every copy in a chain is chosen
+  to go, unless the chain is needed: then its first stays, and is read in place of the rest. Finding the
+  chains, deciding which are needed and removing the lines are only tested.
+- The interpreter's `+ - * / %` and comparisons of ints are exact, or stop with the right error. The
+  rest of it is only tested, as are reading a program and checking its types.
 - Given the results of two runs, `compare` gives counts exactly when they printed the same, ended
-  the same way, and the new one allocated no more of any record type. Running them is only tested.
+  the same way, and the new one allocated no more of any record type. That the counts it prints
+  are right is only tested.
 
 **Checked each time**
 - `rewrite`, `compare` and `count` parse and type-check the new program's text before they print.
