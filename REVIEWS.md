@@ -52,3 +52,71 @@ NOTES.md names each of these, and each was seen.
   loops 30 deep. All but the window above took at most about 3 s.
 - Negative and extreme arguments, CRLF, texts that look like code or aren't ASCII, an empty file,
   one cut short, a folder and a full disk. A byte order mark is refused at 1:1, with exit code 2.
+
+## 2027-01-09, a second look at the same code
+
+Two more bugs, about memory and speed. No wrong program, count or explanation was found, and no panic.
+Both bugs use this file, whose `main` has one record variable and tries a list of tests on it.
+
+    tests() { awk -v n="$1" -v between="$2" -v jump="$3" 'BEGIN {
+      print "record P { x: int } record Quad { a: P, b: P, c: P, d: P }"
+      print "fn turn(q: Quad, k: int): Quad { if q.a.x < k { return q }"
+      print "  return new Quad { a: q.b, b: q.c, c: q.d, d: q.a } }"
+      print "fn p(x: int): P { return new P { x: x } }"
+      print "fn main(n: int) { var q = new Quad { a: p(0), b: p(1), c: p(2), d: p(3) }"
+      print "while n > 0 { n = n - 1 q = new Quad { a: q.b, b: q.c, c: q.d, d: p(n) }"
+      for (i = 0; i < n; i++)
+        print (i ? between : ""), "if turn(q, " i ").a.x == " i " { print(" i ")", jump, "}"
+      print "} }"
+    }'; }
+
+### Bug 1: a chain of 400 `else if`s takes 15 GB to rewrite
+
+    tests 400 else "" | tmp/main rewrite --through-calls -   # Mind your memory: 200 takes 2 GB.
+
+- **The right answer** is the same new program, in megabytes. The file has 407 lines, well inside the
+  nesting limit, and without the word `else` it takes 13 MB and 0.03 s. NOTES.md warns of the output's
+  size and the time when many names share a record. But this `main` has one name, and the output has
+  just 4,023 lines and no serial numbers.
+- **What it did:** it took 15.6 GB and 26 s. With 100, 200 and 300 tests it takes 0.3, 2 and 6.5 GB,
+  so 500 would need about 30 GB, which wasn't tried. At 200, `count` found the new program right.
+- It happens without the option too, and with plain points and no loop. A chain of 700 like
+  `else if (a.x < 7 ? a : b).y == 7 { print(7) }` takes 4.8 GB.
+
+### Bug 2: 600 `if`s that end in `continue` take 98 seconds to rewrite
+
+    tests 600 "" continue | tmp/main rewrite --through-calls -
+
+- **The right answer** is the same new program, in seconds. With `break` in place of `continue`, the
+  file takes 0.13 s and 19 MB, and the output is as long: 6,024 lines, with no serial numbers.
+- **What it did:** it took 98 s and 1.3 GB. With 200 and 400 tests it takes 5 and 33 s. At 200, `count`
+  found the new program right.
+- It happens without the option too. A loop with 800 cases, each of which begins
+  `var t7 = cur  if t7.x > 7 { continue }` and then gives `cur` a new point, takes 20 s.
+
+### The window above is still slow, and so is a sort
+
+A loop over 200 points in variables that swaps each pair of neighbors if they're out of order takes
+9 s to rewrite. With the points as fields of one record that may be stored, it takes 23 s. Half as many
+take 0.6 and 1.6 s. Try these too when the window is mended.
+
+### For the owner to decide
+
+- **A deep recursion can need far more memory after the rewrite.** One that goes 900,000 deep, and only
+  at the bottom makes three records of 100 fields that may be stored, takes 43 MB in `run` and 2.1 GB in
+  `count`. It allocates no more records, so no rule is broken, but nothing warns of it.
+- **A `run` that's interrupted can lose what it printed,** if its output goes to a file. Runs have no
+  time limit, so that's the only way to end one that loops. On a terminal, the lines appear.
+
+### What was tried
+
+- **The lists of reasons,** which the first review left out. About 95,000 new random programs ran with
+  and without the option, on a separate interpreter. Each record's first escape was listed, to the
+  letter, with its line. The output and errors agreed, and so did the counts for each record type.
+  The programs had statements split over lines, jumps out of loops, recursions, and records three deep.
+- About 285,000 of those with a few words changed. Each was refused with exit code 2, or else passed
+  the same checks, as 10,600 did.
+- 25 shapes of large program, at up to 800 cases or 24,000 functions, for time and the output's size.
+- Each example rewritten eight times over, helpers of size 99 to 101, and 100,000 open brackets.
+- Odd numbers, options and line endings, a link, a pipe and a closed input. A text with a right-to-left
+  mark or a tab is refused as having "no closing quote", and `-9223372036854775808` as not fitting.
