@@ -1,0 +1,50 @@
+#!/bin/sh
+# Tries long functions on the built program, $PROGRAM. Each has to be rewritten in seconds, and the
+# new program has to agree with it. It runs in an empty folder.
+set -eu
+
+# Counts the program on standard input within 5 s, and expects these totals before and after. The
+# rest of the arguments are the command's.
+expect_counts() {
+  totals="in all +$1 +$2\$"
+  shift 2
+  (ulimit -t 5; exec "$PROGRAM" count - "$@" > out)
+  grep -qE -- "$totals" out || { echo "expected '$totals', but got: $(cat out)"; exit 1; }
+}
+
+# Prints a text N times, with each @ replaced by the count so far and each # by one more.
+repeat() {
+  awk -v n="$1" -v text="$2" 'BEGIN {
+    for (i = 0; i < n; i++) { line = text; gsub(/@/, i, line); gsub(/#/, i + 1, line); print line }
+  }'
+}
+
+# Prints a loop with one record variable, whose tests are on standard input.
+turns() {
+  echo 'record P { x: int } record Quad { a: P, b: P, c: P, d: P }'
+  echo 'fn turn(q: Quad, k: int): Quad { if q.a.x < k { return q }'
+  echo 'return new Quad { a: q.b, b: q.c, c: q.d, d: q.a } }'
+  echo 'fn p(x: int): P { return new P { x: x } }'
+  echo 'fn main(n: int) { var q = new Quad { a: p(0), b: p(1), c: p(2), d: p(3) }'
+  echo 'while n > 0 { n = n - 1 q = new Quad { a: q.b, b: q.c, c: q.d, d: p(n) }'
+  cat
+  echo '} }'
+}
+
+# Prints a chain of N `else if`s that each test what a helper returns.
+chain() {
+  { repeat "$1" 'if turn(q, @).a.x == @ { print(@) } else'; echo '{}'; } | turns
+}
+
+chain 300 | expect_counts 101 0 12 --through-calls
+chain 700 | expect_counts 101 0 12 --through-calls
+
+# A chain whose tests each pick one of two records.
+for tests in 500 700; do
+  {
+    echo 'record P { x: int, y: int } fn main(n: int) {'
+    echo 'var a = new P { x: n, y: 1 } var b = new P { x: 2, y: n }'
+    repeat "$tests" 'if (a.x < @ ? a : b).y == @ { print(@) } else'
+    echo '{} }'
+  } | expect_counts 2 0 7
+done
