@@ -48,3 +48,12 @@ for tests in 500 700; do
     echo '{} }'
   } | expect_counts 2 0 7
 done
+
+# Loops with many tests that each end in `continue`.
+repeat 600 'if turn(q, @).a.x == @ { print(@) continue }' | turns |
+  expect_counts 101 0 12 --through-calls
+{
+  echo 'record P { x: int } fn main(n: int) { var cur = new P { x: 0 } while n > 0 { n = n - 1'
+  repeat 800 'if n % 1000 == @ { var t@ = cur if t@.x > @ { continue } cur = new P { x: t@.x + 1 } }'
+  echo '} print(cur.x) }'
+} | expect_counts 7 0 12
