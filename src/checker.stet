@@ -87,6 +87,7 @@ pub fn can_finish(block: [Statement]) -> Bool {
     :repeat(condition, body, _) => condition.kind != :truth(true) or has_break(body)
     :assign(_, _) | :call(_) | :print(_) => true
     :inlined(_) => panic("inlined calls have been lowered")
+    :forget(_) => panic("tidying has removed these")
   })
 }
 
@@ -129,7 +130,7 @@ fn Checker.statement(edit self, statement: Statement) {
       @block(body)
     }
     :break_loop | :continue_loop => {}
-    :inlined(_) | :leave_inlined => panic("the parser doesn't make these")
+    :inlined(_) | :leave_inlined | :forget(_) => panic("the parser doesn't make these")
     :leave(value, at) => match (value, @result) {
       (some(expr), some(slot)) => @require_type(expr, slot.type)
       (some(_), none) => fail mistake("this function doesn't return a value", at)

@@ -113,6 +113,7 @@ fn without(block: [Statement], repeats: Map<Text, Expr>) -> List<Statement> {
       :leave(value, at) => :leave(value.map(expr => replaced(expr, repeats)), at)
       :break_loop | :continue_loop => statement
       :inlined(_) | :leave_inlined => panic("inlined calls have been lowered")
+      :forget(_) => panic("tidying has removed these")
     })
   }
 

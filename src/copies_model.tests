@@ -131,7 +131,7 @@ fn Walker.statement(edit self, statement: Statement, paths: Set<Path>) -> Set<Pa
       if value is some(expr) { _ = @value(expr, paths) }
       Set()
     }
-    :inlined(_) | :leave_inlined => panic("the parser doesn't make these")
+    :inlined(_) | :leave_inlined | :forget(_) => panic("the parser doesn't make these")
   }
 }
 

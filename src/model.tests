@@ -160,7 +160,7 @@ fn World.statement(edit self, edit locals: Map<Text, Value>, statement: Statemen
     :continue_loop => return :continued
     :leave(some(expr), at) => return :returned(@value(locals, expr), at)
     :leave(none, at) => return :returned(:nil, at)
-    :inlined(_) | :leave_inlined => panic("the parser doesn't make these")
+    :inlined(_) | :leave_inlined | :forget(_) => panic("the parser doesn't make these")
   }
 
   :onward

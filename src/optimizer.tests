@@ -145,6 +145,20 @@ test "only the variables that are used remain" {
     == `var p_x = n var p_y = 2 if n > 0 { var p = new Point { x: p_x, y: p_y } keep(p) }`
 }
 
+test "a record that a variable no longer holds isn't kept up to date for it" {
+  body = `
+    var p = new Point { x: n, y: 0 }
+    if n > 1 { p.x = 55 }
+    var q = p
+    q.x = 7
+    print(q.x)
+    if n > 2 { p = new Point { x: 2, y: 0 } } else { p = kept }
+    print(p.x)
+    `
+  expect not rewritten(body).contains("55") and not rewritten(body).contains("p_x = q_x")
+  expect allocations(body, each(0, 2, 3)) == 0
+}
+
 test "a test whose branches come to nothing is dropped, unless it can fail" {
   start = `var p = new Point { x: 1, y: 2 }`
   expect rewritten("{start} if n % 2 == 0 \{ p.x = 3 } print(p.y)") == `var p_y = 2 print(p_y)`

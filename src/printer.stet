@@ -126,6 +126,7 @@ fn Writer.statement(edit self, statement: Statement) {
     :leave(some(value), _) => @line("return {@value(value)}")
     :leave(none, _) => @line("return")
     :inlined(_) | :leave_inlined => panic("inlined calls have been lowered")
+    :forget(_) => panic("tidying has removed these")
   }
 }
 

@@ -7,6 +7,7 @@ part escapes, flow
 
 import ./facts { Facts, PlaceId }
 import ./fates { Escape, Fate, Fates, Route }
+import ./lifetimes
 import ./locals { Locals }
 import ./places { Places }
 import ./reads { Reader }
@@ -18,7 +19,6 @@ type Rewriter {
   name: Text,  // the function's
   places: Places,
   facts: Facts,
-  mentions: Map<PlaceId, Int>,  // how often the function names each variable that holds a record
   fates: Fates = Map(),
   is_reachable: Bool = true,
   out: List<Statement> = [],
@@ -30,16 +30,9 @@ type Rewriter {
 // The function must have been hoisted. This adds the fate of each `new` in it to `found`.
 pub fn rewrite(program: Program, name: Str, function: Function, edit found: Fates) -> Function {
   places = Places(Locals(program, function.locals))
-  var mentions = Map<PlaceId, Int>()
-  places.for_each_variable(function.body, place => mentions.increment(place))
-
-  // A parameter's declaration is outside every block, and its value can be carried around any loop.
-  for parameter in function.parameters {
-    if places.of(local(parameter)) is some(place) { mentions.increment(place) }
-  }
-
-  var rewriter = Rewriter { name, places, facts: Facts(), mentions }
-  rewriter.block(function.body)
+  marked = lifetimes.mark(function.body, places)
+  var rewriter = Rewriter { name, places, facts: Facts() }
+  rewriter.block(marked)
 
   // A `new` in a small function may have been inlined in other functions too.
   for site, fate in rewriter.fates {
@@ -50,7 +43,7 @@ pub fn rewrite(program: Program, name: Str, function: Function, edit found: Fate
 
   // The programmer's own numbers and truths are none of this pass's business.
   scalars = function.locals.filter((_, slot) => slot.type is not :record(_))
-  body = tidy.tidy(rewriter.out, rewriter.places.counter, Set.of(scalars.keys()))
+  body = tidy.tidy(rewriter.out, rewriter.places, Set.of(scalars.keys()))
   Function { ..function, locals: rewriter.places.locals.slots, body }
 }
 
@@ -59,20 +52,9 @@ fn Rewriter.reader(self) -> Reader { Reader { places: @places, facts: @facts } }
 fn Rewriter.value(self, expr: Expr) -> Expr { @reader().value(expr) }
 
 fn Rewriter.block(edit self, block: [Statement]) {
-  var seen = Map<PlaceId, Int>()
-  for i, statement in block {
+  for statement in block {
     if not @is_reachable { return }
     @statement(statement)
-
-    // Once a block has had every mention of a variable, including its declaration, nothing can read
-    // its value. Forgetting it keeps the facts small.
-    var finished = List<PlaceId>()
-    @places.for_each_variable(block[i..=i], place => {
-      seen.increment(place)
-      if seen[place] == @mentions[place] { finished.push(place) }
-    })
-
-    for place in finished { @forget(place) }
   }
 }
 
@@ -119,6 +101,10 @@ fn Rewriter.statement(edit self, statement: Statement) {
     :break_loop | :continue_loop => @jump(statement)
     :inlined(body) => @inlined(body)
     :leave_inlined => @leave_inlined()
+    :forget(variables) => {
+      for variable in variables { @forget(variable) }
+      @out.push(statement)
+    }
     :leave(result, at) => {
       if result is some(expr) { @hand_over(expr, Escape { route: :returned(@name), at }) }
       @out.push(:leave(result.map(expr => @value(expr)), at))

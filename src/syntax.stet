@@ -1,4 +1,5 @@
 // The tree of a program. Every position is a byte offset in the source.
+import ./facts { PlaceId }
 import ./meaning { Era, World, does_no_harm, evaluate, inverted }
 
 pub type Type = int | bool | nil | text | record(Text)
@@ -71,9 +72,10 @@ pub type Statement =
   | break_loop
   | continue_loop
   | leave(value: Expr?, at: Size)
-  // These two only exist while a function is being optimized.
+  // These three only exist while a function is being optimized.
   | inlined(body: List<Statement>)  // a function's body, in place of a call to it
   | leave_inlined                   // jumps to the end of the nearest one
+  | forget(List<PlaceId>)           // variables whose current records will never be read again
 
 // A field, a variable or a global.
 pub data Slot {
@@ -199,7 +201,7 @@ pub fn for_each_expr(block: [Statement], visit: fn(Expr)) {
         for_each_expr(body, visit)
       }
       :inlined(body) => for_each_expr(body, visit)
-      :break_loop | :continue_loop | :leave(none, _) | :leave_inlined => {}
+      :break_loop | :continue_loop | :leave(none, _) | :leave_inlined | :forget(_) => {}
     }
   }
 }
@@ -220,7 +222,8 @@ pub fn for_each_statement(block: [Statement], visit: fn(Statement)) {
         | :break_loop
         | :continue_loop
         | :leave(_, _)
-        | :leave_inlined => {}
+        | :leave_inlined
+        | :forget(_) => {}
     }
   }
 }

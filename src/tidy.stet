@@ -1,5 +1,6 @@
 // Removes the assignments whose values are never used. The rewriter keeps every id and every copy
 // of a field up to date, and most of them turn out not to be needed.
+import ./places { Places }
 import ./syntax { Expr, Statement }
 
 // The variables whose current values may still be used.
@@ -8,7 +9,7 @@ type Live = Set<Text>
 data LoopEnds { head: Live, after: Live }
 
 type Tidier {
-  counter: Text,
+  places: read Places,
   protected: Set<Text>,
   loops: List<LoopEnds> = [],
   after_calls: List<Live> = [],  // for each inlined call that's open
@@ -16,10 +17,10 @@ type Tidier {
   loop_heads: Map<Size, Live> = Map(),
 }
 
-// Assignments to the `protected` variables all stay. `counter` is the one that ids are taken from,
-// which no run lasts long enough to overflow.
-pub fn tidy(body: [Statement], counter: Str, take protected: Set<Text>) -> List<Statement> {
-  var tidier = Tidier { counter, protected }, live: Live = Set()
+// Assignments to the `protected` variables all stay. No run lasts long enough to overflow the
+// counter that ids are taken from.
+pub fn tidy(body: [Statement], places: Places, take protected: Set<Text>) -> List<Statement> {
+  var tidier = Tidier { places, protected }, live: Live = Set()
   tidier.block(body, edit live)
 }
 
@@ -46,7 +47,7 @@ fn Tidier.statement(edit self, statement: Statement, edit live: Live) -> Stateme
         is_needed = live.swap_remove(name) or @protected.has(name)
 
         // Each id is read straight after it's counted, so a count that isn't read can be skipped.
-        if name == @counter {
+        if name == @places.counter {
           return if is_needed { statement } else { none }
         }
 
@@ -70,6 +71,14 @@ fn Tidier.statement(edit self, statement: Statement, edit live: Live) -> Stateme
       return :inlined(kept)
     }
     :leave_inlined => live = copy @after_calls[@after_calls.size - 1]
+    // A variable that's next given a real record keeps its old fields, but they're never read.
+    :forget(variables) => {
+      for place in variables.flat_map(variable => @places.tree(variable)) {
+        for _, field in @places.get(place).fields { live.swap_remove(field) }
+      }
+
+      return none
+    }
     :leave(result, _) => {
       live.clear()
       if result is some(value) { add_reads(edit live, value) }

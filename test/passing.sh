@@ -18,6 +18,7 @@ for_each_name() {
 program() {
   echo 'record P { x: int } record Line { a: P, b: P }'
   echo 'fn pick(a: P, b: P, k: int): P { if a.x < k { return a } return b }'
+  echo 'fn find(a: P, b: P, k: int): P { while true { if k % 2 == 0 { return a } return b } }'
   echo 'fn main(n: int) { var a = new P { x: n } var b = new P { x: 2 }'
   for_each_name 'var early@: P = nil'
   echo 'while n > 0 { n = n - 1 b = a a = new P { x: n }'
@@ -46,6 +47,7 @@ END
 done <<'END'
 if (a.x < @ ? a : b).x != @
 if pick(a, b, @).x != @
+if find(a, b, @).x != @
 var t@ = a if t@.x != @
 var l@ = new Line { a: a, b: b } if l@.b.x != @
 early@ = a if early@.x != @
