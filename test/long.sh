@@ -57,3 +57,26 @@ repeat 600 'if turn(q, @).a.x == @ { print(@) continue }' | turns |
   repeat 800 'if n % 1000 == @ { var t@ = cur if t@.x > @ { continue } cur = new P { x: t@.x + 1 } }'
   echo '} print(cur.x) }'
 } | expect_counts 7 0 12
+
+# Prints a loop that keeps its last 400 points, and runs a statement on each of them.
+window() {
+  echo 'record P { x: int } fn clamp(p: P) { if p.x > 50 { p.x = 50 } } fn main(n: int) {'
+  repeat 400 'var p@ = new P { x: 0 }'
+  echo 'while n > 0 {'
+  repeat 399 'p@ = p#'
+  echo 'p399 = new P { x: n }'
+  repeat 400 "$1"
+  echo 'print(p0.x) n = n - 1 } }'
+}
+
+window 'if p@.x > 50 { p@.x = 50 }' | expect_counts 900 0 500
+window 'clamp(p@)' | expect_counts 900 0 500 --through-calls
+
+# A loop that swaps the neighbors that are out of order among 300 points.
+{
+  echo 'record P { x: int } fn main(n: int) {'
+  repeat 300 'var p@ = new P { x: @ * 37 % 101 }'
+  echo 'while n > 0 {'
+  repeat 299 'if p@.x > p#.x { var t = p@ p@ = p# p# = t }'
+  echo 'print(p0.x, p299.x) n = n - 1 } }'
+} | expect_counts 300 0 20
