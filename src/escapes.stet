@@ -49,7 +49,7 @@ fn Rewriter.fate(edit self, site: Size) -> edit Fate { @fates.get_or_insert(site
 
 fn Rewriter.build(edit self, target: PlaceId, escape: Escape) {
   place = copy @places.get(target)
-  for site in @facts.sites(target) { @fate(site).escapes.add(escape) }
+  for site in @facts.sites(target) { @fates.value_at(site).escapes.add(escape) }
   @split_on(target, (edit arm, is_dissolved) => if is_dissolved {
     for _, inner in place.inner { arm.build(inner, along_with(place.record, escape)) }
     values = place.fields.map((_, variable) => local(variable))

@@ -5,43 +5,51 @@
 // that record all have the same one. These facts say which tests of ids can be left out.
 part facts_meaning
 
+import bitset { BitSet }
+import ./grid { Grid }
+
 pub type PlaceId = Int
 
 // Whether two places name the same dissolved record. With `always`, their ids may both be 0.
 pub type Link = never_same | sometimes | always
 
-data Entry {
-  is_certain: Bool = false,
-  sites: Set<Size> = Set(),           // the position of each `new` that may have made the record
-  links: Map<PlaceId, Link> = Map(),  // A place that's left out is never the same.
-}
+// A pair that's left out is never the same, and a place with no links has no entry.
+type Links = Map<PlaceId, Map<PlaceId, Link>>
 
+// These are copied and merged at every branch, on every trip round a loop. So all but the links are
+// bits, which that handles many at a time.
 pub type Facts {
-  entries: Map<PlaceId, Entry>,  // A place with no entry isn't dissolved.
-  hollow: Set<PlaceId>,          // the places that hold nil whenever they aren't dissolved
+  possible: BitSet,  // the places that may be dissolved
+  certain: BitSet,   // the places that are
+  hollow: BitSet,    // the places that hold nil whenever they aren't dissolved
+  origins: Grid,     // for each place, the number of each `new` that may have made its record
+  links: Links,
 }
-  claim every a: PlaceId, b: PlaceId { stored(@entries, a, b) == stored(@entries, b, a) }
-  claim every a: PlaceId { stored(@entries, a, a) is none }
-  claim every a: PlaceId, b: PlaceId { stored(@entries, a, b) is not some(:never_same) }
+  claim every a: PlaceId, b: PlaceId { stored(@links, a, b) == stored(@links, b, a) }
+  claim every a: PlaceId { stored(@links, a, a) is none }
+  claim every a: PlaceId, b: PlaceId { stored(@links, a, b) is not some(:never_same) }
+  claim every a: PlaceId, b: PlaceId { stored(@links, a, b) is none or @possible.has(a) }
 
 pub fn Facts.new() -> Facts {
   claim result.describe(Map())
 
-  Facts { entries: Map(), hollow: Set() }
+  Facts { possible: BitSet(), certain: BitSet(), hollow: BitSet(), origins: Grid(), links: Map() }
 }
 
-pub fn Facts.may_be_dissolved(self, place: PlaceId) -> Bool { @entries.has(place) }
+pub fn Facts.may_be_dissolved(self, place: PlaceId) -> Bool { @possible.has(place) }
 
-pub fn Facts.is_dissolved(self, place: PlaceId) -> Bool {
-  @entries.get(place) is some(entry) and entry.is_certain
-}
+pub fn Facts.is_dissolved(self, place: PlaceId) -> Bool { @certain.has(place) }
 
 pub fn Facts.is_hollow(self, place: PlaceId) -> Bool { @hollow.has(place) }
 
 pub fn Facts.link(self, first: PlaceId, second: PlaceId) -> Link {
   if first == second { return :always }
-  entry = @entries.get(first) else return if @entries.has(second) { :never_same } else { :always }
-  entry.links.get(second) else :never_same
+  if not @possible.has(first) {
+    return if @possible.has(second) { :never_same } else { :always }
+  }
+
+  links = @links.get(first) else return :never_same
+  links.get(second) else :never_same
 }
 
 // Returns the other places that may name this one's dissolved record.
@@ -57,26 +65,25 @@ pub fn Facts.aliases(self, place: PlaceId) -> List<PlaceId> {
   }
 
   claim every other: PlaceId {
-    result.has(other) == (stored(@entries, place, other) is not none)
+    result.has(other) == (stored(@links, place, other) is not none)
   }
 
   claim not result.has(place) and every i, other in result { not result[i + 1..].has(other) }
 
-  entry = @entries.get(place) else return []
-  entry.links.keys().sorted()
+  links = @links.get(place) else return []
+  links.keys().sorted()
 }
 
-// Returns the position of each `new` that may have made the place's dissolved record.
+// Returns the number of each `new` that may have made the place's dissolved record.
 pub fn Facts.sites(self, place: PlaceId) -> List<Size> {
   // The one that really made it is never missed, so a build is always blamed on it.
   claim every now: Snapshot {
     if @describe(now) and id(now, place) != 0 { result.has(content(now, place).site) }
   }
 
-  claim every site: Size { result.has(site) == has_site(@entries, place, site) }
+  claim every site: Size { result.has(site) == @origins.has(place, site) }
 
-  entry = @entries.get(place) else return []
-  entry.sites.keys()
+  @origins.columns(place)
 }
 
 // The place's id becomes 0.
@@ -89,27 +96,40 @@ pub fn Facts.clear(edit self, place: PlaceId) {
     }
   }
 
-  claim not @entries.has(place) and keeps_others(old @entries, @entries, place)
-  claim every a: PlaceId { @is_hollow(a) == (a != place and (old self).is_hollow(a)) }
+  claim not @possible.has(place) and not @certain.has(place) and not @hollow.has(place)
+  claim keeps_others(old self, self, place)
   claim every a: PlaceId, b: PlaceId {
-    stored(@entries, a, b)
-      == if a == place or b == place { none } else { stored(old @entries, a, b) }
+    stored(@links, a, b) == if a == place or b == place { none } else { stored(old @links, a, b) }
   }
 
-  @hollow.swap_remove(place)
-  entry = @entries.swap_remove(place) else return
-  for other, _ in entry.links {
-    invariant not @entries.has(place) and keeps_others(old @entries, @entries, place)
+  unlink(edit @links, place)
+  @possible.remove(place)
+  @certain.remove(place)
+  @hollow.remove(place)
+  @origins.clear_row(place)
+}
+
+fn unlink(edit links: Links, place: PlaceId) {
+  proved require every a: PlaceId, b: PlaceId { stored(links, a, b) == stored(links, b, a) }
+
+  claim every a: PlaceId, b: PlaceId {
+    stored(links, a, b) == if a == place or b == place { none } else { stored(old links, a, b) }
+  }
+
+  own = links.swap_remove(place) else return
+  for other, _ in own {
     invariant every a: PlaceId, b: PlaceId {
-      stored(@entries, a, b)
+      stored(links, a, b)
         == if a == place or (b == place and not _rest.has(a)) {
           none
         } else {
-          stored(old @entries, a, b)
+          stored(old links, a, b)
         }
     }
 
-    @entries[other].links.swap_remove(place)
+    edit theirs = links[other]
+    theirs.swap_remove(place)
+    if theirs.is_empty() { links.swap_remove(other) }
   }
 }
 
@@ -142,10 +162,9 @@ pub fn Facts.create(edit self, place: PlaceId, site: Size) {
   }
 
   @clear(place)
-  spec cleared = @entries
-  @entries[place] = Entry { is_certain: true, sites: Set.of([site]), links: Map() }
-  prove every a: PlaceId, b: PlaceId { stored(@entries, a, b) == stored(cleared, a, b) }
-  prove keeps_others(old @entries, @entries, place)
+  @possible.add(place)
+  @certain.add(place)
+  @origins.add(place, site)
   @hollow.add(place)
 }
 
@@ -162,9 +181,13 @@ pub fn Facts.share(edit self, target: PlaceId, source: PlaceId) {
   }
 
   @clear(target)
-  var entry = copy @entries.get(source) else return
-  entry.links[source] = :always
-  @insert(target, entry, @is_hollow(source))
+  if not @possible.has(source) { return }
+  var links = copy @links.get(source) else Map()
+  links[source] = :always
+  @insert(target, links)
+  if @certain.has(source) { @certain.add(target) }
+  if @hollow.has(source) { @hollow.add(target) }
+  @origins.add_row(target, source)
 }
 
 // The target either gets the source's id or keeps its own. That's what merging the two outcomes
@@ -181,29 +204,29 @@ pub fn Facts.may_share(edit self, target: PlaceId, source: PlaceId) {
     }
   }
 
-  if not @entries.has(target) and not @entries.has(source) { return @clear(target) }
+  if not @possible.has(target) and not @possible.has(source) { return @clear(target) }
   var links = Map<PlaceId, Link>()
   others = @aliases(target) + @aliases(source) + [source]
   for i, other in others {
     invariant every a: PlaceId {
       links.get(a)
-        == if others[..i].has(a) and a != target and @entries.has(a) {
+        == if others[..i].has(a) and a != target and @possible.has(a) {
           some(either(@link(target, a), @link(source, a)))
         } else {
           none
         }
     }
 
-    if other != target and @entries.has(other) {
+    if other != target and @possible.has(other) {
       links[other] = either(@link(target, other), @link(source, other))
     }
   }
 
-  is_certain = @is_dissolved(target) and @is_dissolved(source)
-  is_hollow = @is_hollow(target) and @is_hollow(source)
-  sites = Set.of(@sites(target) + @sites(source))
-  @clear(target)
-  @insert(target, Entry { is_certain, sites, links }, is_hollow)
+  unlink(edit @links, target)
+  @insert(target, links)
+  if not @certain.has(source) { @certain.remove(target) }
+  if not @hollow.has(source) { @hollow.remove(target) }
+  @origins.add_row(target, source)
 }
 
 // Returns the link between two places that may be the same, if one of these links holds.
@@ -211,49 +234,35 @@ fn either(first: Link, second: Link) -> Link {
   if first is :always and second is :always { :always } else { :sometimes }
 }
 
-// Gives a place that has been cleared an entry, and links the others back to it.
-fn Facts.insert(edit self, place: PlaceId, take entry: Entry, is_hollow: Bool) {
-  proved require not @entries.has(place) and not entry.links.has(place)
-  proved require every a: PlaceId { entry.links.get(a) is not some(:never_same) }
-  proved require every a: PlaceId { not entry.links.has(a) or @entries.has(a) }
+// Lets a place that has no links be dissolved, and links it both ways with others.
+fn Facts.insert(edit self, place: PlaceId, take links: Map<PlaceId, Link>) {
+  proved require not links.has(place) and every a: PlaceId { stored(@links, place, a) is none }
+  proved require every a: PlaceId { links.get(a) is not some(:never_same) }
+  proved require every a: PlaceId { not links.has(a) or @possible.has(a) }
 
-  claim keeps_others(old @entries, @entries, place)
-  claim certainty(@entries, place) == some((old entry).is_certain)
-  claim every site: Size {
-    has_site(@entries, place, site) == (old entry).sites.has(site)
-  }
-
-  claim every a: PlaceId {
-    @is_hollow(a) == ((a == place and is_hollow) or (old self).is_hollow(a))
-  }
-
+  claim every a: PlaceId { @possible.has(a) == (a == place or (old @possible).has(a)) }
   claim every a: PlaceId, b: PlaceId {
-    stored(@entries, a, b)
+    stored(@links, a, b)
       == if a == place {
-        (old entry).links.get(b)
+        (old links).get(b)
       } else if b == place {
-        (old entry).links.get(a)
+        (old links).get(a)
       } else {
-        stored(old @entries, a, b)
+        stored(old @links, a, b)
       }
   }
 
-  for other, link in entry.links {
-    invariant not @entries.has(place) and keeps_others(old @entries, @entries, place)
+  for other, link in links {
     invariant every a: PlaceId, b: PlaceId {
-      stored(@entries, a, b)
-        == if b == place and not _rest.has(a) {
-          entry.links.get(a)
-        } else {
-          stored(old @entries, a, b)
-        }
+      stored(@links, a, b)
+        == if b == place and not _rest.has(a) { links.get(a) } else { stored(old @links, a, b) }
     }
 
-    @entries[other].links[place] = link
+    @links.get_or_insert_by(other, () => Map())[place] = link
   }
 
-  @entries[place] = entry
-  if is_hollow { @hollow.add(place) }
+  if not links.is_empty() { @links[place] = links }
+  @possible.add(place)
 }
 
 // The place's id has been tested.
@@ -262,7 +271,7 @@ pub fn Facts.assume(edit self, place: PlaceId, is_dissolved: Bool) {
     if (old self).describe(now) and is_dissolved == (id(now, place) != 0) { @describe(now) }
   }
 
-  if not @entries.has(place) { return }
+  if not @possible.has(place) { return }
   twins = @aliases(place).filter(other => @link(place, other) is :always) + [place]
   for twin in twins {
     if is_dissolved { @confirm(twin) } else { @clear(twin) }
@@ -274,7 +283,7 @@ fn Facts.confirm(edit self, place: PlaceId) {
     if (old self).describe(now) and id(now, place) != 0 { @describe(now) }
   }
 
-  @entries[place].is_certain = true
+  @certain.add(place)
   @hollow.add(place)
 }
 
@@ -310,70 +319,70 @@ pub fn Facts.doubt(edit self, place: PlaceId) {
     }
   }
 
-  claim keeps_others(old @entries, @entries, place)
-  claim @entries.has(place) == (old @entries).has(place) and not @is_dissolved(place)
-  claim every site: Size {
-    has_site(@entries, place, site) == has_site(old @entries, place, site)
-  }
+  claim keeps_others(old self, self, place)
+  claim not @is_dissolved(place) and not @is_hollow(place)
 
-  claim every a: PlaceId { @is_hollow(a) == (a != place and (old self).is_hollow(a)) }
-  claim every a: PlaceId, b: PlaceId { stored(@entries, a, b) == stored(old @entries, a, b) }
-
-  if edit @entries.get(place) is some(entry) { entry.is_certain = false }
-  @hollow.swap_remove(place)
+  @certain.remove(place)
+  @hollow.remove(place)
 }
 
 // Returns what holds where two paths meet.
-pub fn Facts.merged(self, other: Facts) -> Facts {
+pub fn Facts.merged(take self, other: Facts) -> Facts {
   claim every now: Snapshot {
-    if @describe(now) or other.describe(now) { result.describe(now) }
+    if (old self).describe(now) or other.describe(now) { result.describe(now) }
   }
 
-  var entries = Map<PlaceId, Entry>()
-  places = @entries.keys() + other.entries.keys().filter(place => not @entries.has(place))
-  prove every a: PlaceId { places.has(a) == (@entries.has(a) or other.entries.has(a)) }
+  var links: Links = Map()
+  places = @links.keys() + other.links.keys().filter(place => not @links.has(place))
+  prove every a: PlaceId { places.has(a) == (@links.has(a) or other.links.has(a)) }
   for i, place in places {
-    invariant every a: PlaceId {
-      certainty(entries, a)
-        == if places[..i].has(a) { some(@is_dissolved(a) and other.is_dissolved(a)) } else { none }
-    }
-
     invariant every a: PlaceId, b: PlaceId {
-      stored(entries, a, b) == if entries.has(a) { merged_link(self, other, a, b) } else { none }
+      stored(links, a, b) == if places[..i].has(a) { merged_link(self, other, a, b) } else { none }
     }
 
-    invariant every a: PlaceId, site: Size {
-      has_site(entries, a, site)
-        == (entries.has(a) and (has_site(@entries, a, site) or has_site(other.entries, a, site)))
-    }
-
-    entries[place] = merged_entry(self, other, place)
+    links[place] = merged_links(self, other, place)
   }
 
-  prove every a: PlaceId, b: PlaceId { stored(entries, a, b) == merged_link(self, other, a, b) }
-  Facts { entries, hollow: @hollow.intersection(other.hollow) }
+  prove every a: PlaceId, b: PlaceId { stored(links, a, b) == merged_link(self, other, a, b) }
+  @links = links
+  @possible.add_all(other.possible)
+  @certain.retain_all(other.certain)
+  @hollow.retain_all(other.hollow)
+  @origins.add_all(other.origins)
+  self
 }
 
-fn merged_entry(first: Facts, second: Facts, place: PlaceId) -> Entry {
-  claim result.is_certain == (first.is_dissolved(place) and second.is_dissolved(place))
-  claim every b: PlaceId { result.links.get(b) == merged_link(first, second, place, b) }
-  claim every site: Size {
-    result.sites.has(site)
-      == (has_site(first.entries, place, site) or has_site(second.entries, place, site))
-  }
+fn merged_links(first: Facts, second: Facts, place: PlaceId) -> Map<PlaceId, Link> {
+  claim every b: PlaceId { result.get(b) == merged_link(first, second, place, b) }
 
   // This runs for each place at each branch, so it starts from a copy and looks up little.
-  var entry = copy first.entries.get(place) else Entry {}
-  entry.is_certain = first.is_dissolved(place) and second.is_dissolved(place)
-  for alias, edit link in entry.links {
+  var links = copy first.links.get(place) else Map()
+  for alias, edit link in links {
     if link is :always { link = either(link, second.link(place, alias)) }
   }
 
-  other = second.entries.get(place) else return entry
-  for alias, link in other.links {
-    if not entry.links.has(alias) { entry.links[alias] = either(first.link(place, alias), link) }
+  prove every b: PlaceId {
+    links.get(b)
+      == if stored(first.links, place, b) is none {
+        none
+      } else {
+        merged_link(first, second, place, b)
+      }
   }
 
-  entry.sites.add_all(other.sites)
-  entry
+  others = second.links.get(place) else return links
+  for alias, link in others {
+    invariant every b: PlaceId {
+      links.get(b)
+        == if stored(first.links, place, b) is none and _rest.has(b) {
+          none
+        } else {
+          merged_link(first, second, place, b)
+        }
+    }
+
+    if not links.has(alias) { links[alias] = either(first.link(place, alias), link) }
+  }
+
+  links
 }

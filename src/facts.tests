@@ -29,7 +29,7 @@ fn take_steps(edit facts: Facts, edit ids: List<Int>, steps: [Step]) {
         shared.share(target, source)
         wanted = facts.merged(shared)
         facts.may_share(target, source)
-        expect facts.entries == wanted.entries
+        expect Facts { ..facts, hollow: wanted.hollow } == wanted
         if does { ids[target] = ids[source] }
       }
       :build(place) => if ids[place] != 0 {
@@ -80,4 +80,16 @@ test "a merge keeps what both paths agree on" {
   expect both.is_dissolved(1) and both.sites(1) == [7, 9]
   expect both.link(0, 1) == :sometimes and both.link(0, 2) == :never_same
   expect shared.merged(Facts()).link(0, 1) == :always and not shared.merged(Facts()).is_dissolved(0)
+}
+
+// A loop is rewritten again until its facts stop changing.
+test "a place that has been cleared leaves no trace" {
+  var facts = Facts()
+  facts.create(0, 0)
+  before = copy facts
+  facts.share(5000, 0)
+  facts.create(6000, 700)
+  facts.clear(5000)
+  facts.clear(6000)
+  expect facts == before and before.merged(facts) == before
 }

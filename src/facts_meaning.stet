@@ -1,8 +1,8 @@
 // What the facts mean, in the terms that their claims use.
 part of facts
 
-// What a place holds. With an id, that's a record from the `new` at `site`. Without one, it's nil
-// or a real record.
+// What a place holds. With an id, that's a record from the `new` numbered `site`. Without one, it's
+// nil or a real record.
 pub data Content { id: Int = 0, site: Size = 0, is_nil: Bool = false }
 
 // What the places hold at one moment of one run.
@@ -36,13 +36,7 @@ spec fn Facts.describe_nils(self, now: Snapshot) -> Bool {
 }
 
 spec fn Facts.describe_sites(self, now: Snapshot) -> Bool {
-  every a: PlaceId {
-    id(now, a) == 0 or has_site(@entries, a, content(now, a).site)
-  }
-}
-
-spec fn has_site(entries: Map<PlaceId, Entry>, place: PlaceId, site: Size) -> Bool {
-  entries.get(place) is some(entry) and entry.sites.has(site)
+  every a: PlaceId { id(now, a) == 0 or @origins.has(a, content(now, a).site) }
 }
 
 spec fn changes_only(before: Snapshot, after: Snapshot, place: PlaceId) -> Bool {
@@ -64,28 +58,23 @@ spec fn builds(before: Snapshot, after: Snapshot, place: PlaceId) -> Bool {
 
 // The rest are terms for the steps of the proofs.
 
-spec fn stored(entries: Map<PlaceId, Entry>, a: PlaceId, b: PlaceId) -> Link? {
-  if entries.get(a) is some(entry) { entry.links.get(b) } else { none }
+spec fn stored(links: Links, a: PlaceId, b: PlaceId) -> Link? {
+  if links.get(a) is some(own) { own.get(b) } else { none }
 }
 
-spec fn certainty(entries: Map<PlaceId, Entry>, place: PlaceId) -> Bool? {
-  if entries.get(place) is some(entry) { entry.is_certain } else { none }
-}
-
-spec fn keeps_others(
-  before: Map<PlaceId, Entry>,
-  after: Map<PlaceId, Entry>,
-  place: PlaceId,
-) -> Bool {
+spec fn keeps_others(before: Facts, after: Facts, place: PlaceId) -> Bool {
   (every other: PlaceId {
-    other == place or certainty(after, other) == certainty(before, other)
+    other == place
+      or (after.possible.has(other) == before.possible.has(other)
+        and after.certain.has(other) == before.certain.has(other)
+        and after.hollow.has(other) == before.hollow.has(other))
   })
     and every other: PlaceId, site: Size {
-      other == place or has_site(after, other, site) == has_site(before, other, site)
+      other == place or after.origins.has(other, site) == before.origins.has(other, site)
     }
 }
 
 spec fn merged_link(first: Facts, second: Facts, a: PlaceId, b: PlaceId) -> Link? {
-  if stored(first.entries, a, b) is none and stored(second.entries, a, b) is none { return none }
+  if stored(first.links, a, b) is none and stored(second.links, a, b) is none { return none }
   if first.link(a, b) is :always and second.link(a, b) is :always { :always } else { :sometimes }
 }

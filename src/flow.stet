@@ -5,7 +5,8 @@ part of rewriter
 data LoopExits { breaks: Facts? = none, continues: Facts? = none }
 
 fn meet(take first: Facts?, take second: Facts?) -> Facts? {
-  if first is some(one) and second is some(other) { one.merged(other) } else { first else second }
+  one = take first else return second
+  if second is some(other) { one.merged(other) } else { one }
 }
 
 // Ends the current path, and returns what held on it.

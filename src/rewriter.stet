@@ -19,7 +19,7 @@ type Rewriter {
   name: Text,  // the function's
   places: Places,
   facts: Facts,
-  fates: Fates = Map(),
+  fates: Fates = Map(),  // The facts know each `new` by its position in here.
   is_reachable: Bool = true,
   out: List<Statement> = [],
   loops: List<LoopExits> = [],
@@ -156,8 +156,8 @@ fn Rewriter.create(edit self, target: PlaceId, fields: [Text], new: Expr) {
   @out.push(set(place.variable, Expr(:nil)))
   @out.push(set(counter, Expr(:binary(:plus), [local(counter), Expr(:number(1))])))
   @out.push(set(place.id, local(counter)))
-  @facts.create(target, new.at)
   @fate(new.at).is_dissolved = true
+  @facts.create(target, @fates.position(new.at) else panic("it was just given a fate"))
 }
 
 // Makes the target name what the source names.
