@@ -8,7 +8,11 @@ import ./syntax { Expr, Statement }
 // The places of the variables whose current values may still be read.
 type Live = BitSet
 
-data LoopEnds { head: Live, after: Live }
+data LoopEnds {
+  head: Live,
+  after: Live,
+  carried: Live,  // what may get to either of those without having been forgotten
+}
 
 type Marker {
   places: read Places,
@@ -51,12 +55,12 @@ fn Marker.statement(edit self, statement: Statement, edit live: Live, edit out: 
     :assign(_, _) | :call(_) | :print(_) => @plain(statement, edit live, edit out)
     :branch(condition, yes, no) => out.push(@branch(condition, yes, no, edit live))
     :repeat(condition, body, key) => @repeat(condition, body, key, edit live, edit out)
-    :break_loop => {
-      live = copy @loops[@loops.size - 1].after
-      out.push(statement)
-    }
-    :continue_loop => {
-      live = copy @loops[@loops.size - 1].head
+    // To list at each of many jumps all that it ends would take quadratic time. So what the next
+    // line needs stays live here, and is forgotten where the jump lands.
+    :break_loop | :continue_loop => {
+      edit ends = @loops[@loops.size - 1]
+      live.add_all(if statement is :break_loop { ends.after } else { ends.head })
+      ends.carried.add_all(live)
       out.push(statement)
     }
     :inlined(body) => {
@@ -68,7 +72,7 @@ fn Marker.statement(edit self, statement: Statement, edit live: Live, edit out: 
       live = copy @after_calls[@after_calls.size - 1]
       out.push(statement)
     }
-    // No facts are carried past a `return`, so there's no need to list all that it ends.
+    // The same goes for a `return`, which carries no facts anywhere.
     :leave(result, _) => {
       if result is some(value) { @add_reads(edit live, value) }
       out.push(statement)
@@ -126,14 +130,14 @@ fn Marker.repeat(
   @add_reads(edit live, condition)
   if @loop_heads.get(key) is some(earlier) { live.add_all(earlier) }
   loop {
-    @loops.push(LoopEnds { head: live, after })
+    @loops.push(LoopEnds { head: live, after, carried: live })
     var live_in_body = copy live
     marked = @block(body, edit live_in_body)
-    _ = @loops.pop()
+    ends = @loops.pop() else panic("the loop was just pushed")
     if live.has_all(live_in_body) {
       @loop_heads[key] = live
-      out.append(forgetting(live, after))
-      return out.push(:repeat(condition, forgetting(live, live_in_body) + marked, key))
+      out.append(forgetting(ends.carried, after))
+      return out.push(:repeat(condition, forgetting(ends.carried, live_in_body) + marked, key))
     }
 
     live.add_all(live_in_body)

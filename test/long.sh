@@ -80,3 +80,15 @@ window 'clamp(p@)' | expect_counts 900 0 500 --through-calls
   repeat 299 'if p@.x > p#.x { var t = p@ p@ = p# p# = t }'
   echo 'print(p0.x, p299.x) n = n - 1 } }'
 } | expect_counts 300 0 20
+
+# Each of many jumps is the end of many variables, which each have many fields.
+for jump in break continue return; do
+  {
+    echo 'record P { x: int, y: int } record Wide {'
+    repeat 10 'f@: P,'
+    echo '} global g: Wide fn main(n: int) { var p = new P { x: 1, y: 2 } while n > 0 {'
+    repeat 4000 "var w@ = g if n > @ { $jump }"
+    repeat 4000 'print(w@.f0.x)'
+    echo '} }'
+  } | expect_counts 1 0 0
+done
