@@ -773,3 +773,22 @@ test "copies are left out in a recursive function" with scenarios {
       == CommandResult { stdout: output }
   })
 }
+
+test "a function with nothing to rewrite isn't refused for its nesting" with scenarios {
+  program = """
+    fn main(n: int) \{
+      print({"not ".repeat(500)}n > 0)
+      print({"- ".repeat(600)}n)
+      print({"n > 0 ? ".repeat(600)}1{" : 2".repeat(600)})
+    }
+    """
+  counts = """
+    // Allocations  before   after
+    //   in all          0       0
+    // Both programs gave the same output (3 lines).
+
+    """
+  with_tool(() => {
+    expect run_command("count - 3", input: program) == CommandResult { stdout: counts }
+  })
+}
