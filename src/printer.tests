@@ -43,3 +43,37 @@ test "a variable that's read outside the block that sets it is declared at the t
   program.functions["f"].body.push(:print([Expr(:local("a"))]))
   expect print(program) == "fn f() \{\n  var a = 0\n  if c \{\n    a = 1\n  }\n  print(a)\n}\n"
 }
+
+// Each of these goes round an expression, which takes the place of the #.
+const wrappers: List<Text> = [
+  "not #",
+  "- #",
+  "c ? # : 0",
+  "c ? 0 : #",
+  "(#) ? 0 : 1",
+  "# == 0",
+  "# + 1",
+  "0 - (#)",
+  "(#).x",
+  "f(#)",
+  "new P \{ x: # }",
+]
+
+fn nested(wrapper: Str, depth: Size) -> Text {
+  (before, some(after)) = wrapper.cut('#') else panic("each wrapper has a #")
+  "fn f() \{ a = {before.repeat(depth)}a{after.repeat(depth)} }"
+}
+
+fn is_accepted(source: Str) -> Bool {
+  _ = parser.parse(source) catch _ { return false }
+  true
+}
+
+test "the deepest expression that's accepted, of any shape, can be printed and read back" {
+  set_time_limit(120s)
+  wrapper = wrappers[each(0..wrappers.size)].replace("#", wrappers[each(0..wrappers.size)])
+  depths = List.filled_by(1000, depth => depth)
+  deepest = depths.partition_point(depth => is_accepted(nested(wrapper, depth))) - 1
+  printed = reprinted(nested(wrapper, deepest))
+  expect reprinted(printed) == printed
+}
