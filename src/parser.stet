@@ -227,6 +227,21 @@ fn Parser.arguments(edit self) -> List<Expr> {
 fn Parser.expression(edit self, level: Int = syntax.choice_level) -> Expr {
   max_depth max_nesting
 
+  @operation(level)
+}
+
+// Reads an expression and the bracket that closes it. Brackets are counted apart from the levels of
+// the tree, since the printer may put a pair around each of those.
+fn Parser.bracketed(edit self) -> Expr {
+  max_depth max_nesting
+
+  inner = @operation(syntax.choice_level)
+  @need(")")
+  inner
+}
+
+// Does the work of `expression`, without counting a level.
+fn Parser.operation(edit self, level: Int) -> Expr {
   start = @here()
   var left = if level <= syntax.not_level and @eat("not") {
     node(:invert, [@expression(syntax.not_level)], start)
@@ -269,12 +284,7 @@ fn Parser.postfix(edit self) -> Expr {
 
 fn Parser.atom(edit self) -> Expr {
   at = @here()
-  if @eat("(") {
-    inner = @expression()
-    @need(")")
-    return inner
-  }
-
+  if @eat("(") { return @bracketed() }
   if @eat("true") { return Expr(:truth(true), [], at) }
   if @eat("false") { return Expr(:truth(false), [], at) }
   if @eat("nil") { return Expr(:nil, [], at) }

@@ -53,3 +53,10 @@ test "deep nesting is refused, whatever is nested" {
     expect refusal(`fn f() { ` + body).ends_with("this is nested more than 1000 deep")
   }
 }
+
+test "brackets can be nested 1,000 deep, apart from the operators between them" {
+  with_brackets = "(-".repeat(999) + "(1)" + ")".repeat(999)
+  expect refusal("fn f() \{ a = {with_brackets} }") == "accepted"
+  expect refusal("fn f() \{ a = ({with_brackets}) }").ends_with("nested more than 1000 deep")
+  expect refusal("fn f() \{ a = -{with_brackets} }").ends_with("nested more than 1000 deep")
+}

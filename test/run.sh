@@ -67,6 +67,16 @@ expect_text out 'in all +101 +0$'
 } | compare_main
 expect_text out 'in all +1 +0$'
 
+# So does the deepest expression with the most brackets, which has nothing to rewrite.
+{
+  echo 'record P { x: int } fn id(n: int): int { return n } fn main(n: int) { var p = new P { x: 1 }'
+  repeat 999 'if n > 0 {'
+  echo 'print('; repeat 999 '(id('; echo '(n)'; repeat 999 '))'; echo ')'
+  echo 'print('; repeat 998 'not'; echo 'n > 0)'
+  repeat 1000 '}'
+} | "$PROGRAM" compare - 3 > out
+expect_text out 'the same output \(2 lines\)'
+
 # A program whose rewrite would pass the limit on nesting is refused, and nothing is printed.
 code=0
 { echo 'if n > 5 { g = p0 } print(p0.x'; repeat 998 '+ p0.x'; echo ')'; } | compare_main 2> err || code=$?
