@@ -792,3 +792,13 @@ test "a function with nothing to rewrite isn't refused for its nesting" with sce
     expect run_command("count - 3", input: program) == CommandResult { stdout: counts }
   })
 }
+
+test "a text with a tab is refused for the tab, unless it has no closing quote" with scenarios {
+  with_tool(() => {
+    expect run_command("run -", input: "fn main() \{\n  print(\"name\tsize\", 1)\n}\n")
+      == refused("-:2:14: a text can't hold U+0009")
+    unclosed = "fn main() \{\n  print(\"name\tsize, 1)\n  print(\"end\")\n}\n"
+    expect run_command("rewrite -", input: unclosed)
+      == refused("-:2:9: this text has no closing quote")
+  })
+}
