@@ -60,3 +60,27 @@ test "brackets can be nested 1,000 deep, apart from the operators between them" 
   expect refusal("fn f() \{ a = ({with_brackets}) }").ends_with("nested more than 1000 deep")
   expect refusal("fn f() \{ a = -{with_brackets} }").ends_with("nested more than 1000 deep")
 }
+
+// Characters that a text can't hold, and their codes.
+const unprintable: List<(Text, Text)> = [
+  ("\u{0}", "0000"),
+  ("\t", "0009"),
+  ("\r", "000D"),
+  ("\u{1b}", "001B"),
+  ("\u{7f}", "007F"),
+  ("\u{85}", "0085"),
+  ("\u{200f}", "200F"),
+  ("\u{2028}", "2028"),
+  ("\u{202e}", "202E"),
+]
+
+test "a text is only said to have no closing quote if its line has none" {
+  (character, code) = unprintable[each(0..unprintable.size)]
+  start = "fn f() \{ print(\"{each("", "a", "é // ")}"
+  line = "{start}{character}{each("", "b", "\t", "// ")}"
+  expect refusal("{line}\") }") == "{start.size}: a text can't hold U+{code}"
+  for rest in ["", ") }", "\n\") }", "\r\n\") }"] {
+    expect refusal(line + rest) == "15: this text has no closing quote"
+    expect refusal(start + rest) == "15: this text has no closing quote"
+  }
+}
