@@ -289,15 +289,7 @@ fn Parser.atom(edit self) -> Expr {
   if @eat("false") { return Expr(:truth(false), [], at) }
   if @eat("nil") { return Expr(:nil, [], at) }
   if @eat("new") { return @construction(at) }
-  if @eat("\"") {
-    text: Text = @input.eat_chars_while(c => c != '"' and not c.is_unsafe_to_print())
-    if not @input.eat("\"") {
-      fail Mistake { message: "this text has no closing quote", at }
-    }
-
-    return Expr(:text(text), [], at)
-  }
-
+  if @eat("\"") { return @text(at) }
   if @input.peek_byte() is some(first) and digits.has(first) {
     number = @input.eat_word(word_bytes).to_int()
       else fail Mistake { message: "this isn't a number that fits in 64 bits", at }
@@ -309,6 +301,19 @@ fn Parser.atom(edit self) -> Expr {
   // A bracket on a later line begins a new statement.
   if @rest_of_line().starts_with("(") and @eat("(") { return node(:call(name), @arguments(), at) }
   Expr(if @scope.has(name) { :local(name) } else { :global(name) }, [], at)
+}
+
+fn Parser.text(edit self, at: Size) -> Expr {
+  text: Text = @input.eat_chars_while(c => c != '"' and not c.is_unsafe_to_print())
+  if @input.eat("\"") { return Expr(:text(text), [], at) }
+  (line, _) = @input.rest.cut('\n')
+  if not line.has('"') {
+    fail Mistake { message: "this text has no closing quote", at }
+  }
+
+  (refused, _) = line.decode_char(0) else panic("something comes before the quote")
+  code = Int(refused).hex(4).upper_ascii()
+  fail Mistake { message: "a text can't hold U+{code}", at: @input.offset() }
 }
 
 fn Parser.construction(edit self, at: Size) -> Expr {
