@@ -2,11 +2,8 @@
 
 ## Open questions about the spec
 - **The spec doesn't give the language.** README.md defines it.
-- **Some of a helper's copies can't go,** though the ticket names no exception. One stays if what it
-  copied may be set before it's read (rule 1), or if it's `nil` and a field of it is used, since
-  `nil.x` isn't in the language (rule 6). Of such a chain, the first stays and the rest read it.
-- **Does `var f_result = 0` at a function's top set the variable?** It's taken to, so one that's
-  declared there and assigned once more is set on two lines, and stays.
+- **Is a new program's length its number of lines?** It's taken to be. Where a needless assignment
+  goes, its variable may have to be declared at the function's top, which can take more characters.
 
 ## Rules that must always hold
 They hold with and without `--through-calls`.
@@ -35,11 +32,19 @@ They hold with and without `--through-calls`.
   `new` is otherwise unchanged, unless a call in it is seen through.
 - A calculation that could stop the program stays, even if its field is never read.
 - If both programs stop with the same error, `compare` says so and exits with 0.
-- Blocks, and expressions, can each be nested 1,000 deep. Each `else if`, and each operator in a chain,
-  counts as a level. If the rewrite would pass that, nothing is printed and the exit code is 4.
-- A call's `(`, and a `return`'s value, have to begin on the same line as the word before them. A text
-  has no escapes, and can't hold a quote or a control character.
+- Blocks, expressions and brackets can each be nested 1,000 deep. Each `else if` counts as a level of
+  blocks, and each operator in a chain as a level of its expression, but a pair of brackets doesn't.
+  If the rewrite adds levels that pass the limit, nothing is printed and the exit code is 4. A function
+  that it leaves unchanged is never refused for its nesting.
+- A call's `(`, and a `return`'s value, have to begin on the same line as the word before them.
+- A text has no escapes, and can't hold a quote, a control character or a mark that changes its
+  direction. If a quote follows such a character on its line, the error points to the character, as in
+  "a text can't hold U+0009". Otherwise it points to the opening quote, and says that there's no closing one.
+- These are each rewritten in under 5 s and 500 MB: 700 `else if`s or 800 `continue`s whose tests give a
+  record another name, and a loop that moves 400 points along and clamps them, or that sorts 300.
 - A run has no time limit, and never frees a record: each takes 8 bytes a field until the run ends.
+- A deep recursion may need more memory after the rewrite.
+- A run that's interrupted may lose lines that it printed to a file or a pipe.
 - `count` does all that `compare` does, with the same errors and exit codes, but prints only the lines
   from `// Allocations` on. Both take `--through-calls`, as `rewrite` does, and `run` refuses it.
 
@@ -55,6 +60,11 @@ With `--through-calls`:
   `false` or `nil`. What it repeats is written wherever it was read, and a chain goes as a whole.
   The other lines keep their order and their names, and nothing is worked out afterward, so
   `true ? a : b` or an empty `if` may be printed. The explanation and the counts aren't affected.
+- A copy stays if what it copied may be set before it's read (rule 1), or if it's `nil` and a field of
+  it is used, since `nil.x` isn't in the language (rule 6). Of such a chain, the first stays and the
+  rest read it.
+- `var f_result = 0` at a function's top sets the variable. So one that's declared there and assigned
+  once more is set on two lines, and stays.
 - Whether a copy's source may be set before a read goes by the paths through the code, taking any test
   to go either way. A call sets a global only if its function, or one that it can reach, assigns to it.
 - In or below a recursion, all calls to a helper share its variables. So those of a helper that's

@@ -122,8 +122,8 @@ interpreter that runs your programs, only the arithmetic is proved to agree with
 
 The first three suppose that all is well just before that code runs: the new variables hold the
 original's records, and what the optimizer knows about them is true. In a real run, that's so only of
-the variables that will still be read, since a later step removes the assignments to the others.
-That this does no harm is only tested.
+the variables that will still be read, since the optimizer forgets the others, and a later step
+removes the assignments to them. That this does no harm is only tested.
 - A rewritten expression gives the original's answer, makes the same calls and stops with the same
   error. That includes `==` and `!=` on records, and reading a field through any name. The proof doesn't
   cover handing over an unbuilt record, or picking one by `?:`, which earlier steps take care of.
@@ -171,7 +171,8 @@ linked, or on either side of 32 fields), names that clash with the optimizer's, 
   seen through every name, and no more allocations of any type. Nothing else checks what the proofs
   suppose, or the other steps: moving parts of expressions into statements, creating and assigning
   unbuilt records, choosing where to build and with which fields, carrying the analysis through
-  branches, loops and records inside records, finding unused variables, and printing.
+  branches, loops and records inside records, finding where a variable is no longer needed, and
+  printing.
 - The rest of inlining: passing arguments and results, `return`, sharing variables between calls and
   leaving functions out. That a run which goes too deep stops at the same point is tried at a million
   calls by hand-written cases, and at limits of 1 to 5 by 500 random programs.
@@ -181,7 +182,10 @@ linked, or on either side of 32 fields), names that clash with the optimizer's, 
   allocate exactly as many records of each type as escaped.
 - That the explanation is true. The first way in which each record escaped is among its reasons, none
   escapes that's "never built", and no `new` runs that's "never reached".
+- That the deepest expression that's accepted, in each of 121 shapes, is read back once it's printed.
 
 test/crowds.sh checks that each kind of statement is rewritten in seconds when 120 names may all share
 their records. test/calls.sh does so for a `main` with calls on each of 300 lines, and for one
-with 30,000 copies.
+with 30,000 copies. test/long.sh, test/passing.sh and test/moving.sh allow 5 s for each of their long
+functions: chains of `else if`s, loops with many jumps, and loops that move hundreds of points along.
+Their memory was only measured by hand.
