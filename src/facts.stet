@@ -188,6 +188,13 @@ pub fn Facts.share(edit self, target: PlaceId, source: PlaceId) {
   if @certain.has(source) { @certain.add(target) }
   if @hollow.has(source) { @hollow.add(target) }
   @origins.add_row(target, source)
+
+  // The target now stands to every place as the source did, and the rest stand as they were.
+  prove keeps_others(old self, self, target)
+  prove every a: PlaceId, b: PlaceId {
+    @link(a, b)
+      == (old self).link(if a == target { source } else { a }, if b == target { source } else { b })
+  }
 }
 
 // The target either gets the source's id or keeps its own. That's what merging the two outcomes

@@ -22,6 +22,8 @@ pub fn Grid.new() -> Grid {
 }
 
 pub spec fn Grid.has(self, row: Int, column: Size) -> Bool {
+  opaque
+
   @has_at(band_of(row), line_of(row), column / tile_width, column % tile_width)
 }
 
