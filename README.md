@@ -11,7 +11,8 @@ a real record. With `--through-calls`, a call to a small function isn't an escap
     tmp/dissolve run examples/shoreline.rec 1000         # just run a program
 
 The numbers are the arguments of the program's `main`, and `-` as the file reads standard input. The
-shoreline goes from 3,000,010 records to 20.
+shoreline goes from 3,000,010 records to 20. `count` does all that `compare` does, with the same errors
+and exit codes, but prints only the lines from `// Allocations` on.
 
 ## An example
 
@@ -63,8 +64,8 @@ fields, counting those of the records that it can hold. A linked record, such as
 
 ## Seeing through calls
 
-`rewrite`, `compare` and `count` take `--through-calls`. A record that's passed to a small function,
-or returned from one, then stays dissolved. This walk goes from 2,000,001 records to 10:
+`rewrite`, `compare` and `count` take `--through-calls`, and `run` refuses it. A record that's passed to
+a small function, or returned from one, then stays dissolved. This walk goes from 2,000,001 records to 10:
 
     tmp/dissolve count --through-calls examples/walk.rec 1000000
 
