@@ -2,17 +2,7 @@
 # Gives two records 700 more names, each of which is only needed for one test. However the names
 # are made and the tests are laid out, the rewrite takes seconds, and its program agrees with the
 # original and builds nothing.
-set -eu
-
-names=700
-cpu_seconds=5
-
-# Prints a text for each name, with each @ replaced by the name's number.
-for_each_name() {
-  awk -v n="$names" -v text="$1" 'BEGIN {
-    for (i = 0; i < n; i++) { line = text; gsub(/@/, i, line); print line }
-  }'
-}
+. "$(dirname "$0")/helpers.sh"
 
 # Prints a loop that has the first text for each name, and then the second.
 program() {
@@ -20,22 +10,17 @@ program() {
   echo 'fn pick(a: P, b: P, k: int): P { if a.x < k { return a } return b }'
   echo 'fn find(a: P, b: P, k: int): P { while true { if k % 2 == 0 { return a } return b } }'
   echo 'fn main(n: int) { var a = new P { x: n } var b = new P { x: 2 }'
-  for_each_name 'var early@: P = nil'
+  repeat 700 'var early@: P = nil'
   echo 'while n > 0 { n = n - 1 b = a a = new P { x: n }'
-  for_each_name "$1"
-  for_each_name "$2"
+  repeat 700 "$1"
+  repeat 700 "$2"
   echo '} print(a.x, b.x) }'
 }
 
-code=0
 while read -r test; do
   while IFS='|' read -r arm ending; do
-    program "$test $arm" "$ending" > passing.rec
-    (ulimit -t "$cpu_seconds"; exec "$PROGRAM" count --through-calls passing.rec 5 > out) &&
-      grep -qE 'in all +[0-9,]+ +0$' out || {
-      echo "exit code $?, within $cpu_seconds s, for: $test $arm $ending"
-      code=1
-    }
+    program "$test $arm" "$ending" | run_within 5 count --through-calls - 5 &&
+      expect_totals '[0-9,]+' 0 || fail "with: $test $arm $ending"
   done <<'END'
 { print(@) }
 { print(@) } else {|}
@@ -52,4 +37,3 @@ var t@ = a if t@.x != @
 var l@ = new Line { a: a, b: b } if l@.b.x != @
 early@ = a if early@.x != @
 END
-exit "$code"

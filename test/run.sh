@@ -1,32 +1,20 @@
 #!/bin/sh
 # Tries the built program, $PROGRAM, at full size. It runs in an empty folder.
-set -eu
+. "$(dirname "$0")/helpers.sh"
 
-shoreline="$(dirname "$0")/../examples/shoreline.rec"
+shoreline="$examples/shoreline.rec"
 
-expect_text() {
-  grep -qE -- "$2" "$1" || { echo "expected '$2' in $1, but got: $(tail "$1")"; exit 1; }
-}
-
-# Prints a text N times, with each @ replaced by the count so far and each # by one more.
-repeat() {
-  awk -v n="$1" -v text="$2" 'BEGIN {
-    for (i = 0; i < n; i++) { line = text; gsub(/@/, i, line); gsub(/#/, i + 1, line); print line }
-  }'
-}
-
-# Compares the two versions of a main whose body is on standard input.
-compare_main() {
-  {
-    echo 'record P { x: int } global g: P fn main(n: int) { var p0 = new P { x: 1 }'
-    cat
-    echo '}'
-  } | "$PROGRAM" compare - 3 > out
+# Prints a main that begins with a point, and goes on with what's on standard input.
+with_point() {
+  echo 'record P { x: int } global g: P fn main(n: int) { var p0 = new P { x: 1 }'
+  cat
+  echo '}'
 }
 
 # Millions of points go, and the printed program runs as the original does.
-"$PROGRAM" compare "$shoreline" 1000000 > new.rec
-expect_text new.rec 'in all +3,000,010 +20$'
+"$PROGRAM" compare "$shoreline" 1000000 > out
+expect_totals 3,000,010 20
+mv out new.rec
 "$PROGRAM" run "$shoreline" 200000 > before
 "$PROGRAM" run new.rec 200000 > after
 expect_text before 'it closes: true'
@@ -34,28 +22,26 @@ diff before after
 
 # The new program can itself be rewritten.
 "$PROGRAM" compare new.rec 200000 > out
-expect_text out 'in all +4 +4$'
+expect_totals 4 4
 
 # A long function, in which each name may share the record of every earlier one.
-repeat 20000 'var p# = p@ if n == @ { p# = new P { x: 0 } } p#.x = p#.x + 1 print(p#.x)' | compare_main
-expect_text out 'in all +2 +0$'
+repeat 20000 'var p# = p@ if n == @ { p# = new P { x: 0 } } p#.x = p#.x + 1 print(p#.x)' |
+  with_point | "$PROGRAM" compare - 3 > out
+expect_totals 2 0
 
 # Handing over 300 names that may share a record takes a second or two, and not minutes.
-(
-  ulimit -t 20
-  {
-    repeat 300 'var p# = n == @ ? p@ : new P { x: # }'
-    repeat 300 'g = p#'
-  } | compare_main
-)
-expect_text out 'in all +300 +299$'
+{
+  repeat 300 'var p# = n == @ ? p@ : new P { x: # }'
+  repeat 300 'g = p#'
+} | with_point | run_within 20 compare - 3
+expect_totals 300 299
 
 # Loops that are nested deeply don't take exponential time.
 {
   repeat 100 'var p# = p@ var i@ = 0 while i@ < 1 { i@ = i@ + 1 p@ = new P { x: p#.x + 1 }'
   repeat 100 '}'
-} | compare_main
-expect_text out 'in all +101 +0$'
+} | with_point | "$PROGRAM" compare - 3 > out
+expect_totals 101 0
 
 # The deepest expression inside the deepest block fits on the stack.
 {
@@ -64,8 +50,8 @@ expect_text out 'in all +101 +0$'
   repeat 990 '+ p0.x'
   echo ')'
   repeat 990 '}'
-} | compare_main
-expect_text out 'in all +1 +0$'
+} | with_point | "$PROGRAM" compare - 3 > out
+expect_totals 1 0
 
 # So does the deepest expression with the most brackets, which has nothing to rewrite.
 {
@@ -79,7 +65,8 @@ expect_text out 'the same output \(2 lines\)'
 
 # A program whose rewrite would pass the limit on nesting is refused, and nothing is printed.
 code=0
-{ echo 'if n > 5 { g = p0 } print(p0.x'; repeat 998 '+ p0.x'; echo ')'; } | compare_main 2> err || code=$?
+{ echo 'if n > 5 { g = p0 } print(p0.x'; repeat 998 '+ p0.x'; echo ')'; } |
+  with_point | "$PROGRAM" compare - 3 > out 2> err || code=$?
 [ "$code" = 4 ]
 [ ! -s out ]
 expect_text err 'nested more than 1000 deep'
