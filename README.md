@@ -185,8 +185,8 @@ linked, or on either side of 32 fields), names that clash with the optimizer's, 
   escapes that's "never built", and no `new` runs that's "never reached".
 - That the deepest expression that's accepted, in each of 121 shapes, is read back once it's printed.
 
-test/crowds.sh checks that each kind of statement is rewritten in seconds when 120 names may all share
-their records. test/calls.sh does so for a `main` with calls on each of 300 lines, and for one
-with 30,000 copies. test/long.sh, test/passing.sh and test/moving.sh allow 5 s for each of their long
-functions: chains of `else if`s, loops with many jumps, and loops that move hundreds of points along.
+test/speed_shared_records.sh checks that each kind of statement is rewritten in seconds when 120 names
+may all share their records. test/speed_calls.sh does so for a `main` with calls on each of 300 lines,
+and for one with 30,000 copies. test/speed_branches.sh and test/speed_moving_points.sh allow 5 s for
+chains of `else if`s, loops with many jumps, and loops that move hundreds of points along.
 Their memory was only measured by hand.

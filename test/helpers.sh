@@ -26,6 +26,13 @@ repeat() {
   }'
 }
 
+# Prints a main that begins with a point, and goes on with what's on standard input.
+with_point() {
+  echo 'record P { x: int } global g: P fn main(n: int) { var p0 = new P { x: 1 }'
+  cat
+  echo '}'
+}
+
 # run_within SECONDS ARGUMENT...
 # Expects the program to succeed within that much CPU time, and leaves its output in the file `out`.
 run_within() {

@@ -1,5 +1,5 @@
 #!/bin/sh
-# Tries --through-calls on the built program, $PROGRAM, at full size. It runs in an empty folder.
+# Tries --through-calls on functions with many calls. Each has to be rewritten in seconds.
 . "$(dirname "$0")/helpers.sh"
 
 # Prints the walk's helpers and one of size 100, and a main whose body is on standard input.
@@ -12,9 +12,6 @@ with_helpers() {
   cat
   echo 'print(total) }'
 }
-
-run_within 15 count --through-calls - 1000000 < "$examples/walk.rec"
-expect_totals 2,000,001 10
 
 # A main with calls on each of 300 lines, whose records are all still needed at its end.
 for call in 'at(#)' 'nearest(at(#), p@)'; do
@@ -48,27 +45,3 @@ awk 'BEGIN {
 run_within 15 rewrite --through-calls globals.rec
 copies="$(grep -c ' = g[0-9]*$' out) in all, $(grep -c ' = g[0-9]*[02468]$' out) even"
 [ "$copies" = '1000 in all, 1000 even' ] || fail "the copies that stayed: $copies"
-
-# The longest chain of small functions, inside the deepest block, fits on the stack.
-{
-  echo 'record P { x: int } fn f0(p: P): int { return p.x'
-  repeat 990 '+ p.x'
-  echo '}'
-  repeat 99 'fn f#(p: P): int { return f@(p) }'
-  echo 'fn main(n: int) {'
-  repeat 990 'if n > 0 {'
-  echo 'print(f99(new P { x: 1 }))'
-  repeat 991 '}'
-} | run_within 15 count --through-calls - 1
-expect_totals 1 0
-
-# A chain of a million functions reaches the limit on calls without any recursion.
-{
-  echo 'record P { x: int } fn same(n: int): int { return n } fn x(p: P): int { return same(p.x) }'
-  echo 'fn main(n: int) { f0() }'
-  repeat 999997 'fn f@() { f#() }'
-  echo 'fn f999997() { print(x(new P { x: 1 })) last() } fn last() { print(x(new P { x: 2 })) }'
-} > chain.rec
-"$PROGRAM" count --through-calls chain.rec 0 > out
-expect_totals 2 0
-expect_text out '\(1 line\), and then stopped: more than a million calls are nested'

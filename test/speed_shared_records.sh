@@ -1,7 +1,19 @@
 #!/bin/sh
-# Tries each kind of statement on each of many names that may all share their records. Whatever the
-# statement, the rewrite takes seconds, and its program agrees with the original.
+# Tries functions in which many names may share their records. Each has to be rewritten in seconds,
+# and the new program has to agree with it.
 . "$(dirname "$0")/helpers.sh"
+
+# A long function, in which each name may share the record of every earlier one.
+repeat 20000 'var p# = p@ if n == @ { p# = new P { x: 0 } } p#.x = p#.x + 1 print(p#.x)' |
+  with_point | "$PROGRAM" compare - 3 > out
+expect_totals 2 0
+
+# Handing over 300 names that may share a record takes a second or two, and not minutes.
+{
+  repeat 300 'var p# = n == @ ? p@ : new P { x: # }'
+  repeat 300 'g = p#'
+} | with_point | run_within 20 compare - 3
+expect_totals 300 299
 
 # Prints a program that runs a statement on 120 Lines. Any two may be the same, or share a Point.
 crowd() {
@@ -15,6 +27,7 @@ crowd() {
   echo 'return nil }'
 }
 
+# Each kind of statement is tried on each name.
 while read -r statement; do
   crowd "$statement" | run_within 15 compare - 3 || fail "with: $statement"
 done <<'END'

@@ -1,6 +1,6 @@
 #!/bin/sh
-# Tries long functions on the built program, $PROGRAM. Each has to be rewritten in seconds, and the
-# new program has to agree with it. It runs in an empty folder.
+# Tries functions with many branches, jumps or loops. Each has to be rewritten in seconds, and the
+# new program has to agree with it.
 . "$(dirname "$0")/helpers.sh"
 
 # Prints a loop with one record variable, whose tests are on standard input.
@@ -47,32 +47,6 @@ expect_totals 101 0
 } | run_within 5 count - 12
 expect_totals 7 0
 
-# Prints a loop that keeps its last 400 points, and runs a statement on each of them.
-window() {
-  echo 'record P { x: int } fn clamp(p: P) { if p.x > 50 { p.x = 50 } } fn main(n: int) {'
-  repeat 400 'var p@ = new P { x: 0 }'
-  echo 'while n > 0 {'
-  repeat 399 'p@ = p#'
-  echo 'p399 = new P { x: n }'
-  repeat 400 "$1"
-  echo 'print(p0.x) n = n - 1 } }'
-}
-
-window 'if p@.x > 50 { p@.x = 50 }' | run_within 5 count - 500
-expect_totals 900 0
-window 'clamp(p@)' | run_within 5 count --through-calls - 500
-expect_totals 900 0
-
-# A loop that swaps the neighbors that are out of order among 300 points.
-{
-  echo 'record P { x: int } fn main(n: int) {'
-  repeat 300 'var p@ = new P { x: @ * 37 % 101 }'
-  echo 'while n > 0 {'
-  repeat 299 'if p@.x > p#.x { var t = p@ p@ = p# p# = t }'
-  echo 'print(p0.x, p299.x) n = n - 1 } }'
-} | run_within 5 count - 20
-expect_totals 300 0
-
 # Each of many jumps is the end of many variables, which each have many fields.
 for jump in break continue return; do
   {
@@ -85,3 +59,46 @@ for jump in break continue return; do
   } | run_within 5 count - 0
   expect_totals 1 0
 done
+
+# Loops that are nested deeply don't take exponential time.
+{
+  repeat 100 'var p# = p@ var i@ = 0 while i@ < 1 { i@ = i@ + 1 p@ = new P { x: p#.x + 1 }'
+  repeat 100 '}'
+} | with_point | "$PROGRAM" compare - 3 > out
+expect_totals 101 0
+
+# Prints a loop that has the first text for each of 700 names, and then the second.
+brief_names() {
+  echo 'record P { x: int } record Line { a: P, b: P }'
+  echo 'fn pick(a: P, b: P, k: int): P { if a.x < k { return a } return b }'
+  echo 'fn find(a: P, b: P, k: int): P { while true { if k % 2 == 0 { return a } return b } }'
+  echo 'fn main(n: int) { var a = new P { x: n } var b = new P { x: 2 }'
+  repeat 700 'var early@: P = nil'
+  echo 'while n > 0 { n = n - 1 b = a a = new P { x: n }'
+  repeat 700 "$1"
+  repeat 700 "$2"
+  echo '} print(a.x, b.x) }'
+}
+
+# Two records get 700 more names, each of which is only needed for one test. However the names are
+# made and the tests are laid out, nothing is built.
+while read -r test; do
+  while IFS='|' read -r arm ending; do
+    brief_names "$test $arm" "$ending" | run_within 5 count --through-calls - 5 &&
+      expect_totals '[0-9,]+' 0 || fail "with: $test $arm $ending"
+  done <<'END'
+{ print(@) }
+{ print(@) } else {|}
+{|}
+{ b.x = @ continue }
+{ break }
+{ return }
+END
+done <<'END'
+if (a.x < @ ? a : b).x != @
+if pick(a, b, @).x != @
+if find(a, b, @).x != @
+var t@ = a if t@.x != @
+var l@ = new Line { a: a, b: b } if l@.b.x != @
+early@ = a if early@.x != @
+END
