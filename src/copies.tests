@@ -1,8 +1,8 @@
 import ./checker
 import ./copies_model { Edited }
-import ./model
 import ./optimizer
 import ./printer
+import ./rewrites { expect_alike, main_body }
 import ./samples
 import ./shuffles
 
@@ -21,14 +21,8 @@ const declarations = `
 fn new_main(functions: Str, body: Str) -> Text {
   program = checker.read_program("{declarations} {functions} fn main(n: int) \{ {body} }")
   text = printer.print(optimizer.optimize(program, through_calls: true).program)
-  for n in 0..4 {
-    (before, after) = (model.observe(program, [n]), model.observe(checker.read_program(text), [n]))
-    expect after.lines == before.lines and after.fault == before.fault
-  }
-
-  main = text.cut_text("fn main(n: int) \{").1 else panic("there's a main")
-  words = main.cut_text("fn nest").0.words().list()
-  words[..words.size - 1].join(" ")
+  for n in 0..4 { _ = expect_alike(program, text, [n]) }
+  main_body(text)
 }
 
 // Returns what a helper's body becomes, when its `k` is given the global `g`.

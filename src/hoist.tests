@@ -1,6 +1,6 @@
 import ./checker
-import ./model
 import ./printer
+import ./rewrites { expect_alike, main_body }
 import ./samples
 
 fn hoisted(source: Str, inlined: [Text] = []) -> Text {
@@ -16,9 +16,7 @@ fn hoisted(source: Str, inlined: [Text] = []) -> Text {
 // Returns the new body of a main, on one line.
 fn hoisted_main(body: Str, inlined: [Text] = []) -> Text {
   declarations = `record P { x: int } global g: P fn f(p: P): bool { return true }`
-  text = hoisted("{declarations} fn main() \{ {body} }", inlined)
-  words = (text.cut_text("fn main() \{").1 else panic("there's a main")).words().list()
-  words[..words.size - 1].join(" ")
+  main_body(hoisted("{declarations} fn main() \{ {body} }", inlined))
 }
 
 test "a statement that needs nothing moved is left alone" {
@@ -54,10 +52,8 @@ test "a call that's to be inlined gets a statement of its own, in its turn" {
 test "random programs behave as they did" {
   for seed in 0..200 {
     source = samples.program(seed)
-    before = model.observe(checker.read_program(source), [seed % 6])
-    after = model.observe(checker.read_program(hoisted(source)), [seed % 6])
-    expect (after.lines, after.fault, after.records.size)
-      == (before.lines, before.fault, before.records.size)
+    (before, after) = expect_alike(checker.read_program(source), hoisted(source), [seed % 6])
+    expect after.records.size == before.records.size
     expect after.escaped().size == before.escaped().size
   }
 }

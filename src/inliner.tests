@@ -1,9 +1,9 @@
 import ./checker
 import ./fates { Fates }
 import ./lowering
-import ./model
 import ./printer
 import ./rewriter
+import ./rewrites { expect_alike, main_body }
 import ./samples
 
 // Inlines the calls in each function of a program, and returns its text.
@@ -21,10 +21,7 @@ fn inlined(source: Str) -> Text {
 
 // Returns the new body of a main, on one line.
 fn inlined_main(functions: Str, body: Str) -> Text {
-  text = inlined("record P \{ x: int } global g: P {functions} fn main(n: int) \{ {body} }")
-  main = text.cut_text("fn main(n: int) \{").1 else panic("there's a main")
-  words = main.cut_text("fn nest").0.words().list()
-  words[..words.size - 1].join(" ")
+  main_body(inlined("record P \{ x: int } global g: P {functions} fn main(n: int) \{ {body} }"))
 }
 
 test "a parameter gets a variable of its own, unless it can share the caller's" {
@@ -102,9 +99,7 @@ test "the variables that are added for a call are marked, along with their field
 test "random programs behave as they did" {
   for seed in 0..200 {
     source = samples.program_with_calls(seed)
-    before = model.observe(checker.read_program(source), [seed % 6])
-    after = model.observe(checker.read_program(inlined(source)), [seed % 6])
-    expect (after.lines, after.fault, after.records.size)
-      == (before.lines, before.fault, before.records.size)
+    (before, after) = expect_alike(checker.read_program(source), inlined(source), [seed % 6])
+    expect after.records.size == before.records.size
   }
 }

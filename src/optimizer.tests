@@ -2,16 +2,16 @@ import ./checker
 import ./model { Allocation, Observed }
 import ./oddities
 import ./printer
+import ./rewrites { expect_alike, main_body }
 import ./samples
 import ./shuffles
 
 // Checks the rules on one run, and returns how many records the new program allocated.
 fn check_rules(source: Str, arguments: [Int], through_calls: Bool = false) -> Int {
   program = checker.read_program(source)
-  before = model.observe(program, arguments, through_calls)
   optimized = optimize(program, through_calls)
-  after = model.observe(checker.read_program(printer.print(optimized.program)), arguments)
-  expect after.lines == before.lines and after.fault == before.fault
+  text = printer.print(optimized.program)
+  (before, after) = expect_alike(program, text, arguments, through_calls)
   for type, _ in program.records {
     expect count(after.records, type) <= count(before.records, type)
 
@@ -133,9 +133,7 @@ test "a parameter that's only named inside a loop keeps its record from one turn
 
 // Returns the new body of a main, on one line.
 fn rewritten(body: Str) -> Text {
-  text = printer.print(optimize(checker.read_program(with_main(body))).program)
-  words = (text.cut_text("fn main(n: int) \{").1 else panic("there's a main")).words().list()
-  words[..words.size - 1].join(" ")
+  main_body(printer.print(optimize(checker.read_program(with_main(body))).program))
 }
 
 test "only the variables that are used remain" {
@@ -362,12 +360,8 @@ test "a random program that nests too many calls stops at the same point" {
   for seed in 1..1000 by 2 {
     program = checker.read_program(samples.program_with_calls(seed))
     text = printer.print(optimize(program, through_calls: true).program)
-    rewritten = checker.read_program(text)
     for max_calls in 1..6 {
-      before = model.observe(program, [seed / 2 % 6], max_calls: max_calls)
-      after = model.observe(rewritten, [seed / 2 % 6], max_calls: max_calls)
-      expect after.lines == before.lines and after.fault == before.fault
-      expect after.records.size <= before.records.size
+      (before, _) = expect_alike(program, text, [seed / 2 % 6], max_calls: max_calls)
       if max_calls > 2 and before.fault == "too_many_calls" { stopped += 1 }
     }
   }
