@@ -2,6 +2,7 @@
 // record types, names that the optimizer would like for itself, and numbers at the ends of 64 bits.
 import random
 import ./checker
+import ./dice { Dice }
 import ./model
 import ./syntax { Type }
 
@@ -33,6 +34,10 @@ type Maker {
   extreme_percent: Int,
   variables: List<Named> = [],  // the parameters of `work`, and some globals
   loop_count: Int = 0,
+}
+
+Maker is Dice {
+  fn below(edit self, count: Int) -> Int { @rng.below(count) }
 }
 
 // Returns a program whose main takes one int.
@@ -132,10 +137,6 @@ fn setup(shapes: Map<Text, Shape>) -> Text {
 
   (creations + shapes.keys().map(name => "touch_{name}(kept_{name})")).join("\n")
 }
-
-fn Maker.percent(edit self, percent: Int) -> Bool { @rng.below(100) < percent }
-
-fn Maker.one_of(edit self, words: [Text]) -> Text { words[@rng.below(words.size)] }
 
 fn Maker.record_type(edit self) -> Type { :record("R{@rng.below(@shapes.size)}") }
 

@@ -1,8 +1,9 @@
 // Makes random programs that always end. They have few variables, so that names often share a
 // record, and their helpers keep, change and return the records that they're given.
 import random
+import ./dice { Dice }
 
-table Shape | title: Str | variables: [Str] {
+table Shape | title: Str | variables: [Text] {
   point     | "Point"    | ["p", "q", "r"]
   pair      | "Pair"     | ["s", "t"]
   box       | "Box"      | ["b", "c"]
@@ -73,6 +74,10 @@ type Maker {
   routines: List<Routine> = [],  // the ones that have been made, and so can be called
   result: Answer = :record(:point),
   return_percent: Int = 2,  // how often a block ends with a `return`
+}
+
+Maker is Dice {
+  fn below(edit self, count: Int) -> Int { @rng.below(count) }
 }
 
 // Returns a program that has random functions, which call each other wherever a call can stand.
@@ -164,10 +169,6 @@ fn Maker.call(edit self, wanted: Answer, depth: Int) -> Text? {
   for shape in routine.parameters { text.add(", {@record(shape, @rng.below(depth))}") }
   text + ")"
 }
-
-fn Maker.percent(edit self, percent: Int) -> Bool { @rng.below(100) < percent }
-
-fn Maker.one_of(edit self, words: [Str]) -> Text { words[@rng.below(words.size)] }
 
 fn Maker.shape(edit self) -> Shape { @shapes[@rng.below(@shapes.size)] }
 

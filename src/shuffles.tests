@@ -1,6 +1,7 @@
 // Makes random programs that always end, and whose helpers mostly move bare values about. So they
 // have many copies, and often set what one was copied from.
 import random
+import ./dice { Dice }
 
 const declarations = `
   record P { x: int, y: int }
@@ -21,6 +22,10 @@ type Maker {
   numbers: List<Text> = [],  // the variables that are in scope
   records: List<Text> = [],
   result: Bool? = none,  // the same of the function that's being made, unless that's main
+}
+
+Maker is Dice {
+  fn below(edit self, count: Int) -> Int { @rng.below(count) }
 }
 
 // Returns a program whose main takes one int. If the seed ends in 0, that's a recursion.
@@ -47,8 +52,6 @@ pub fn program(seed: Int) -> Text {
     }
     """
 }
-
-fn Maker.one_of(edit self, take words: List<Text>) -> Text { words[@rng.below(words.size)] }
 
 fn Maker.block(edit self, depth: Int, in_loop: Bool, returns: Bool = false) -> Text {
   outer = (copy @numbers, copy @records)
