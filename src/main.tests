@@ -1,5 +1,5 @@
 // Tests of the commands, their options and their refusals. They run the real main on a simulated
-// machine. So do the cases of single programs, in main_calls.tests and main_copies.tests.
+// machine. So do the cases of whole programs, in the other main_*.tests files.
 import server/scenarios { CommandResult, run_command }
 
 with scenarios
@@ -61,6 +61,26 @@ test "run prints what the program prints, and where it stopped" {
       exit_code: 1,
       stdout: "0\n",
       stderr: "dissolve: divide:3:11: division by zero\n",
+    }
+  })
+}
+
+test "run keeps what a loop printed before it stopped" {
+  program = `
+    record Point { x: int, y: int }
+    fn main(n: int) {
+      var p = new Point { x: 12, y: n }
+      while true {
+        print("slope", p.x / p.y)
+        p.y = p.y - 1
+      }
+    }
+    `
+  with_tool(() => {
+    expect run_command("run - 3", input: program) == CommandResult {
+      exit_code: 1,
+      stdout: "slope 4\nslope 6\nslope 12\n",
+      stderr: "dissolve: -:5:24: division by zero\n",
     }
   })
 }
@@ -164,6 +184,32 @@ test "a text with a tab is refused for the tab, unless it has no closing quote" 
     unclosed = "fn main() \{\n  print(\"name\tsize, 1)\n  print(\"end\")\n}\n"
     expect run_command("rewrite -", input: unclosed)
       == refused("-:2:9: this text has no closing quote")
+  })
+}
+
+test "brackets that are nested too deeply are refused at the first one past the limit" {
+  program = "fn main(n: int) \{\n  print({"(".repeat(1001)}n{")".repeat(1001)})\n}\n"
+  with_tool(() => {
+    expect run_command("run - 1", input: program)
+      == refused("-:2:1010: this is nested more than 1000 deep")
+  })
+}
+
+test "a rewrite that would be nested too deeply prints nothing, and exits with 4" {
+  program = """
+    record P \{ x: int }
+    global g: P
+    fn main(n: int) \{
+      var p = new P \{ x: 1 }
+      if n > 5 \{ g = p }
+      print(p.x{" + p.x".repeat(998)})
+    }
+    """
+  with_tool(() => {
+    expect run_command("rewrite -", input: program) == CommandResult {
+      exit_code: 4,
+      stderr: "dissolve: the new program can't be read back: this is nested more than 1000 deep\n",
+    }
   })
 }
 

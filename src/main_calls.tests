@@ -107,6 +107,94 @@ test "calls keep their order, and their errors" {
   expect_output("count --through-calls - 0", program, counts)
 }
 
+test "a return from inside two loops sets a flag, and breaks out of each" {
+  program = `
+    record Point { x: int, y: int }
+    fn find(p: Point, goal: int): Point {
+      while p.y < 3 {
+        while p.x < 3 {
+          if p.x * p.y == goal { return p }
+          p.x = p.x + 1
+        }
+        p = new Point { x: 0, y: p.y + 1 }
+      }
+      return nil
+    }
+    fn main(n: int) {
+      var start = new Point { x: 0, y: 0 }
+      var found = find(start, n)
+      if found != nil { print(found.x, found.y) }
+      print(found == start, start.x)
+    }
+    `
+  output = `
+    record Point { x: int, y: int }
+
+    fn main(n: int) {
+      var serial = 0
+      var returned = false
+      var found_id = 0
+      var found_x = 0
+      var found_y = 0
+      var start_x = 0
+      var start_y = 0
+      serial = serial + 1
+      var start_id = serial
+      var find_p_id = start_id
+      var find_p_x = start_x
+      var find_p_y = start_y
+      while true {
+        while find_p_y < 3 {
+          while find_p_x < 3 {
+            if find_p_x * find_p_y == n {
+              found_id = find_p_id
+              found_x = find_p_x
+              found_y = find_p_y
+              returned = true
+              break
+            }
+            find_p_x = find_p_x + 1
+            if start_id == find_p_id {
+              start_x = find_p_x
+            }
+          }
+          if returned {
+            break
+          }
+          var fresh_x = 0
+          var fresh_y = find_p_y + 1
+          serial = serial + 1
+          var fresh_id = serial
+          find_p_id = fresh_id
+          find_p_x = fresh_x
+          find_p_y = fresh_y
+        }
+        if returned {
+          break
+        }
+        found_id = 0
+        break
+      }
+      returned = false
+      if found_id != 0 {
+        print(found_x, found_y)
+      }
+      print(found_id == start_id, start_x)
+    }
+
+    // Records, by their line and column in the original
+    //   8:9 new Point: never built
+    //   13:15 new Point: never built
+
+    // Allocations  before   after
+    //   Point           2       0
+    //   in all          2       0
+    // Both programs gave the same output (2 lines).
+
+    `
+  expect_output("compare --through-calls - 2", program, output)
+}
+
 test "a function of size 100 is seen through, and one of 101 isn't" {
   program = `
     record Fits { n: int }
@@ -193,6 +281,57 @@ test "a helper that can reach a recursion isn't seen through" {
 
     """
   expect_output("count --through-calls - 24", program, counts)
+}
+
+test "a list's nodes are built when they're linked, or passed to a recursion" {
+  program = `
+    record Point { x: int }
+    record Node { at: Point, next: Node }
+    fn length(list: Node): int { return list == nil ? 0 : 1 + length(list.next) }
+    fn push(x: int, rest: Node): Node { return new Node { at: new Point { x: x }, next: rest } }
+    fn unused(): Point { return new Point { x: 0 } }
+    fn main(n: int) {
+      var list = push(1, push(2, nil))
+      if n > 0 { print(length(list)) }
+    }
+    `
+  output = `
+    record Point { x: int }
+    record Node { at: Point, next: Node }
+
+    fn length(list: Node): int {
+      return list == nil ? 0 : 1 + length(list.next)
+    }
+
+    fn main(n: int) {
+      var push_result_at = new Point { x: 2 }
+      var push_result = new Node { at: push_result_at, next: nil }
+      var list_at_x = 1
+      var list_next = push_result
+      if n > 0 {
+        var list_at = new Point { x: list_at_x }
+        var list = new Node { at: list_at, next: list_next }
+        print(length(list))
+      }
+    }
+
+    // Records, by their line and column in the original
+    //   4:44 new Node: built only if it's
+    //       stored in the field `next` on line 4 (Node is linked, or too large to nest)
+    //       passed to `length` on line 8 (`length` can reach a recursion)
+    //   4:59 new Point: built only if it's
+    //       part of the Node that's stored in the field `next` on line 4 (Node is linked, or too large to nest)
+    //       part of the Node that's passed to `length` on line 8 (`length` can reach a recursion)
+    //   5:29 new Point: never reached
+
+    // Allocations  before   after
+    //   Point           2       1
+    //   Node            2       1
+    //   in all          4       2
+    // Both programs gave the same output (0 lines).
+
+    `
+  expect_output("compare --through-calls - 0", program, output)
 }
 
 test "a recursive function's helpers are seen through" {

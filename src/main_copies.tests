@@ -319,3 +319,54 @@ test "the caller's variables stay, and so does a result that's set on two lines"
   expect_output("rewrite --through-calls -", program, output)
   expect_output("rewrite -", program, without_option)
 }
+
+test "a copy stays if a loop may set its source, or if it's a nil whose field is used" {
+  program = `
+    record Point { x: int }
+    global level: int
+    global limit: int
+    fn raise() { level = level + 1 }
+    fn climb(p: Point, from: int, to: int) {
+      while level < to {
+        if level == 1 {
+          raise()
+          continue
+        }
+        print(from, p == nil ? 0 : p.x)
+        level = level + 1
+      }
+    }
+    fn main(n: int) {
+      limit = n
+      climb(nil, level, limit)
+    }
+    `
+  output = `
+    record Point { x: int }
+
+    global level: int
+    global limit: int
+
+    fn raise() {
+      level = level + 1
+    }
+
+    fn main(n: int) {
+      limit = n
+      var climb_p: Point = nil
+      var climb_from = level
+      while level < limit {
+        if level == 1 {
+          raise()
+          continue
+        }
+        print(climb_from, climb_p == nil ? 0 : climb_p.x)
+        level = level + 1
+      }
+    }
+
+    // The program makes no records.
+
+    `
+  expect_output("rewrite --through-calls -", program, output)
+}
