@@ -1,5 +1,5 @@
-// A slow, plain way to leave out the helpers' copies, written from the ticket's words. It edits the
-// printed program a line at a time, and knows a helper's variable only by its name.
+// A slow, plain way to leave out the helpers' copies, by the rules in README.md and NOTES.md. It
+// edits the printed program a line at a time, and knows a helper's variable only by its name.
 import ./checker
 import ./parser
 import ./printer

@@ -14,7 +14,7 @@ fn Rewriter.build_within(edit self, expr: Expr) {
   for i, operand in expr.operands {
     route: Route? = match expr.kind {
       :call(function) => :passed(function)
-      :new(_, fields) => @link(fields[i], operand)
+      :new(_, fields) => @unnestable(fields[i], operand)
       else => none
     }
 
@@ -28,7 +28,9 @@ fn Rewriter.build_named(edit self, expr: Expr, escape: Escape) {
   if expr.kind is :new(record, fields) {
     @fate(expr.at).escapes.add(escape)
     for i, operand in expr.operands {
-      if @link(fields[i], operand) is none { @build_named(operand, along_with(record, escape)) }
+      if @unnestable(fields[i], operand) is none {
+        @build_named(operand, along_with(record, escape))
+      }
     }
   } else if @places.of(expr) is some(place) {
     @build(place, escape)
@@ -36,20 +38,27 @@ fn Rewriter.build_named(edit self, expr: Expr, escape: Escape) {
 }
 
 // Returns the route by which a value escapes, if it can't stay dissolved in any record's field.
-fn Rewriter.link(self, field: Str, value: Expr) -> Route? {
+fn Rewriter.unnestable(self, field: Str, value: Expr) -> Route? {
   :record(record) = @places.locals.type_of(value) else return none
-  if places.is_small(@places.locals.program, record) { none } else { :link(field, record) }
+  if places.is_small(@places.locals.program, record) { none } else { :unnestable(field, record) }
 }
 
 fn along_with(record: Str, escape: Escape) -> Escape {
   if escape.inside is none { Escape { ..escape, inside: record } } else { escape }
 }
 
-fn Rewriter.fate(edit self, site: Size) -> edit Fate { @fates.get_or_insert(site, Fate {}) }
+fn Rewriter.fate(edit self, site: Site) -> edit Fate { @fates.get_or_insert(site, Fate {}) }
+
+// A `new`'s origin is its index in `fates`.
+fn Rewriter.origin(self, site: Site) -> Origin {
+  @fates.position(site) else panic("it has been given a fate")
+}
+
+fn Rewriter.fate_from(edit self, origin: Origin) -> edit Fate { @fates.value_at(origin) }
 
 fn Rewriter.build(edit self, target: PlaceId, escape: Escape) {
   place = copy @places.get(target)
-  for site in @facts.sites(target) { @fates.value_at(site).escapes.add(escape) }
+  for origin in @facts.origins_of(target) { @fate_from(origin).escapes.add(escape) }
   @split_on(target, (edit arm, is_dissolved) => if is_dissolved {
     for _, inner in place.inner { arm.build(inner, along_with(place.record, escape)) }
     values = place.fields.map((_, variable) => local(variable))

@@ -7,8 +7,11 @@ part facts_meaning
 
 import bitset { BitSet }
 import ./grid { Grid }
+import ./places { PlaceId }
 
-pub type PlaceId = Int
+// The number that the facts know a `new` by. A function's are counted from 0, to keep the grid
+// small.
+pub type Origin = Size
 
 // Whether two places name the same dissolved record. With `always`, their ids may both be 0.
 pub type Link = never_same | sometimes | always
@@ -22,7 +25,7 @@ pub type Facts {
   possible: BitSet,  // the places that may be dissolved
   certain: BitSet,   // the places that are
   hollow: BitSet,    // the places that hold nil whenever they aren't dissolved
-  origins: Grid,     // for each place, the number of each `new` that may have made its record
+  origins: Grid,     // for each place, each `new` that may have made its record
   links: Links,
 }
   claim every a: PlaceId, b: PlaceId { stored(@links, a, b) == stored(@links, b, a) }
@@ -74,14 +77,14 @@ pub fn Facts.aliases(self, place: PlaceId) -> List<PlaceId> {
   links.keys().sorted()
 }
 
-// Returns the number of each `new` that may have made the place's dissolved record.
-pub fn Facts.sites(self, place: PlaceId) -> List<Size> {
+// Returns each `new` that may have made the place's dissolved record.
+pub fn Facts.origins_of(self, place: PlaceId) -> List<Origin> {
   // The one that really made it is never missed, so a build is always blamed on it.
   claim every now: Snapshot {
-    if @describe(now) and id(now, place) != 0 { result.has(content(now, place).site) }
+    if @describe(now) and id(now, place) != 0 { result.has(content(now, place).origin) }
   }
 
-  claim every site: Size { result.has(site) == @origins.has(place, site) }
+  claim every origin: Origin { result.has(origin) == @origins.has(place, origin) }
 
   @origins.columns(place)
 }
@@ -150,11 +153,11 @@ pub fn Facts.set_nil(edit self, place: PlaceId) {
 }
 
 // The place gets an id that no other has.
-pub fn Facts.create(edit self, place: PlaceId, site: Size) {
+pub fn Facts.create(edit self, place: PlaceId, origin: Origin) {
   claim every before: Snapshot, after: Snapshot {
     if (old self).describe(before)
         and changes_only(before, after, place)
-        and content(after, place).site == site
+        and content(after, place).origin == origin
         and id(after, place) != 0
         and every other: PlaceId { id(before, other) != id(after, place) } {
       @describe(after)
@@ -164,7 +167,7 @@ pub fn Facts.create(edit self, place: PlaceId, site: Size) {
   @clear(place)
   @possible.add(place)
   @certain.add(place)
-  @origins.add(place, site)
+  @origins.add(place, origin)
   @hollow.add(place)
 }
 

@@ -77,7 +77,7 @@ test "a merge keeps what both paths agree on" {
   apart.create(1, 9)
 
   both = shared.merged(apart)
-  expect both.is_dissolved(1) and both.sites(1) == [7, 9]
+  expect both.is_dissolved(1) and both.origins_of(1) == [7, 9]
   expect both.link(0, 1) == :sometimes and both.link(0, 2) == :never_same
   expect shared.merged(Facts()).link(0, 1) == :always and not shared.merged(Facts()).is_dissolved(0)
 }

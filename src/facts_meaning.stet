@@ -1,9 +1,9 @@
 // What the facts mean, in the terms that their claims use.
 part of facts
 
-// What a place holds. With an id, that's a record from the `new` numbered `site`. Without one, it's
-// nil or a real record.
-pub data Content { id: Int = 0, site: Size = 0, is_nil: Bool = false }
+// What a place holds. With an id, that's a record from the `new` numbered `origin`. Without one,
+// it's nil or a real record.
+pub data Content { id: Int = 0, origin: Origin = 0, is_nil: Bool = false }
 
 // What the places hold at one moment of one run.
 pub type Snapshot = Map<PlaceId, Content>
@@ -14,7 +14,7 @@ pub spec fn id(now: Snapshot, place: PlaceId) -> Int { content(now, place).id }
 
 // Says whether the facts are true at that moment.
 pub spec fn Facts.describe(self, now: Snapshot) -> Bool {
-  @describe_ids(now) and @describe_nils(now) and @describe_sites(now)
+  @describe_ids(now) and @describe_nils(now) and @describe_origins(now)
 }
 
 spec fn Facts.describe_ids(self, now: Snapshot) -> Bool {
@@ -35,8 +35,8 @@ spec fn Facts.describe_nils(self, now: Snapshot) -> Bool {
   }
 }
 
-spec fn Facts.describe_sites(self, now: Snapshot) -> Bool {
-  every a: PlaceId { id(now, a) == 0 or @origins.has(a, content(now, a).site) }
+spec fn Facts.describe_origins(self, now: Snapshot) -> Bool {
+  every a: PlaceId { id(now, a) == 0 or @origins.has(a, content(now, a).origin) }
 }
 
 spec fn changes_only(before: Snapshot, after: Snapshot, place: PlaceId) -> Bool {
@@ -69,8 +69,8 @@ spec fn keeps_others(before: Facts, after: Facts, place: PlaceId) -> Bool {
         and after.certain.has(other) == before.certain.has(other)
         and after.hollow.has(other) == before.hollow.has(other))
   })
-    and every other: PlaceId, site: Size {
-      other == place or after.origins.has(other, site) == before.origins.has(other, site)
+    and every other: PlaceId, origin: Origin {
+      other == place or after.origins.has(other, origin) == before.origins.has(other, origin)
     }
 }
 

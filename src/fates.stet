@@ -1,15 +1,17 @@
-// Where the records of each `new` can end up, and the words that explain it. A `new` is known by
-// its position in the source.
+// Where the records of each `new` can end up, and the words that explain it.
 import scan
 import ./calls { Extent }
 import ./syntax { Program }
+
+// The position of a `new` in the source.
+pub type Site = Size
 
 pub type Route =
   | passed(function: Text)
   | returned(function: Text)
   | global(Text)
-  | field(Text)                      // of a record that has been built
-  | link(field: Text, record: Text)  // whose record isn't small
+  | field(Text)                            // of a record that has been built
+  | unnestable(field: Text, record: Text)  // any record's field, if what it's given isn't small
 
 pub data Escape {
   route: Route,
@@ -20,7 +22,7 @@ pub data Escape {
 pub data Fate { is_dissolved: Bool = false, escapes: Set<Escape> = Set() }
 
 // A `new` that's left out can never run.
-pub type Fates = Map<Size, Fate>
+pub type Fates = Map<Site, Fate>
 
 // Returns lines that say what becomes of each `new` in the program that was read from `source`.
 // `extents` says why each call wasn't seen through, and is empty if none was to be.
@@ -30,7 +32,7 @@ pub fn explain(
   fates: Fates,
   extents: Map<Text, Extent>,
 ) -> List<Text> {
-  var sites = List<(Size, Text)>()
+  var sites = List<(Site, Text)>()
   for _, function in program.functions {
     syntax.for_each_expr(function.body, expr => {
       if expr.kind is :new(record, _) { sites.push((expr.at, record)) }
@@ -40,10 +42,10 @@ pub fn explain(
   if sites.is_empty() { return ["The program makes no records."] }
   index = scan.LineIndex(source)
   var lines: List<Text> = ["Records, by their line and column in the original"]
-  for (at, record) in sites.sorted() {
-    position = index.position(at)
-    lines.push("  {position.line}:{position.column} new {record}: {summary(fates.get(at))}")
-    fate = fates.get(at) else continue
+  for (site, record) in sites.sorted() {
+    position = index.position(site)
+    lines.push("  {position.line}:{position.column} new {record}: {summary(fates.get(site))}")
+    fate = fates.get(site) else continue
     reasons = fate.escapes.keys()
       .sorted_by(escape => escape.at)
       .map(escape => escape.reason(index, extents))
@@ -65,12 +67,12 @@ fn Escape.reason(self, index: scan.LineIndex, extents: Map<Text, Extent>) -> Tex
     :returned(_) => "returned"
     :global(name) => "stored in the global `{name}`"
     :field(name) => "stored in the field `{name}` of a built record"
-    :link(field, _) => "stored in the field `{field}`"
+    :unnestable(field, _) => "stored in the field `{field}`"
   }
 
   var reason = "{how} on line {index.line_at(@at)}"
   if @inside is some(record) { reason = "part of the {record} that's {reason}" }
-  if @route is :link(_, record) { reason.add(" ({record} is linked, or too large to nest)") }
+  if @route is :unnestable(_, record) { reason.add(" ({record} is linked, or too large to nest)") }
   if @route is :passed(function) | :returned(function) and extents.get(function) is some(extent) {
     reason.add(match extent {
       :recursive => " (`{function}` can reach a recursion)"

@@ -1,8 +1,7 @@
 // Marks where each variable that holds a record stops being needed. The rewriter keeps facts about
 // each pair of names that may share a record, so it has to forget a name as soon as it can.
 import bitset { BitSet }
-import ./facts { PlaceId }
-import ./places { Places }
+import ./places { PlaceId, Places }
 import ./syntax { Expr, Statement }
 
 // The places of the variables whose current values may still be read.

@@ -96,7 +96,7 @@ fn World.store(edit self, id: Int, field: Str, value: Value, at: Size) {
   :record(inner) = value else return
   type = @objects[inner].allocation.type
   if not @small.has(type) {
-    @escape(value, :link(field, type), at)
+    @escape(value, :unnestable(field, type), at)
   } else if @objects[id].allocation.escape is not none {
     @escape(value, :field(field), at)
   }

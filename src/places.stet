@@ -2,12 +2,14 @@
 // `line.start`. Each has variables of its own that stand in for a record that hasn't been built.
 part places_meaning
 
-import ./facts { PlaceId }
 import ./locals { Locals }
 import ./syntax { Expr, Program, Slot, Statement }
 
 // Without a limit, records that each hold two of the next would need exponentially many variables.
 pub const max_inner_fields = 32
+
+// A place's index in `Places.all`.
+pub type PlaceId = Int
 
 pub data Place {
   record: Text,

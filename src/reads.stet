@@ -1,9 +1,9 @@
 // Translates an expression, so that it reads a dissolved record's variables in place of its fields.
 part reads_meaning
 
-import ./facts { Content, Facts, PlaceId, Snapshot, content, id }
+import ./facts { Content, Facts, Snapshot, content, id }
 import ./meaning { Era, Outcome, Value, World, ask, evaluate }
-import ./places { Place, Places }
+import ./places { Place, PlaceId, Places }
 import ./syntax { Expr, local, negation }
 
 pub data Reader {

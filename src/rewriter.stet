@@ -5,11 +5,11 @@
 // may share a record on some paths and not on others, and nothing is built just because paths meet.
 part escapes, flow
 
-import ./facts { Facts, PlaceId }
-import ./fates { Escape, Fate, Fates, Route }
+import ./facts { Facts, Origin }
+import ./fates { Escape, Fate, Fates, Route, Site }
 import ./lifetimes
 import ./locals { Locals }
-import ./places { Places }
+import ./places { PlaceId, Places }
 import ./reads { Reader }
 import ./syntax { Expr, Function, Program, Statement, local, set }
 import ./tidy
@@ -19,7 +19,7 @@ type Rewriter {
   name: Text,  // the function's
   places: Places,
   facts: Facts,
-  fates: Fates = Map(),  // The facts know each `new` by its position in here.
+  fates: Fates = Map(),  // of each `new` that has been reached
   is_reachable: Bool = true,
   out: List<Statement> = [],
   loops: List<LoopExits> = [],
@@ -157,7 +157,7 @@ fn Rewriter.create(edit self, target: PlaceId, fields: [Text], new: Expr) {
   @out.push(set(counter, Expr(:binary(:plus), [local(counter), Expr(:number(1))])))
   @out.push(set(place.id, local(counter)))
   @fate(new.at).is_dissolved = true
-  @facts.create(target, @fates.position(new.at) else panic("it was just given a fate"))
+  @facts.create(target, @origin(new.at))
 }
 
 // Makes the target name what the source names.
@@ -204,7 +204,7 @@ fn Rewriter.copy_to_aliases(edit self, owner: PlaceId, field: Str) {
 // Rewrites `target = expr`, where the target is a field.
 fn Rewriter.store(edit self, target: Expr, field: Str, expr: Expr) {
   @build_within(target)
-  escape = Escape { route: @link(field, expr) else :field(field), at: target.at }
+  escape = Escape { route: @unnestable(field, expr) else :field(field), at: target.at }
   owner = @places.of(target.operands[0]) else return @store_in_real(target, expr, escape)
   inner = @places.of(target)
   if inner is none { @hand_over(expr, escape) } else { @build_within(expr) }

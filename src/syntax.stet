@@ -1,6 +1,6 @@
 // The tree of a program. Every position is a byte offset in the source.
-import ./facts { PlaceId }
 import ./meaning { Era, World, does_no_harm, evaluate, inverted }
+import ./places { PlaceId }
 
 pub type Type = int | bool | nil | text | record(Text)
 

@@ -2,9 +2,9 @@
 // that may name the same record.
 part writes_meaning
 
-import ./facts { PlaceId, id }
+import ./facts { id }
 import ./meaning { Era, State, Value, World, evaluate, execute }
-import ./places { Places }
+import ./places { PlaceId, Places }
 import ./reads { Reader, Scene }
 import ./syntax { Expr, Statement, local, set }
 
