@@ -178,10 +178,7 @@ fn Inliner.variable(edit self, function: Str, original: Text?, type: Type) -> Te
 }
 
 fn assigns(block: [Statement], variable: Str) -> Bool {
-  var is_found = false
-  syntax.for_each_statement(block, statement => {
-    if statement is :assign(target, _) and target.kind == :local(variable) { is_found = true }
+  syntax.has_statement(block, statement => {
+    statement is :assign(target, _) and target.kind == :local(variable)
   })
-
-  is_found
 }

@@ -36,8 +36,7 @@ fn forgetting(before: Live, after: Live) -> List<Statement> {
 }
 
 fn Marker.add_reads(self, edit live: Live, expr: Expr) {
-  if expr.kind is :local(_) and @places.of(expr) is some(place) { live.add(place) }
-  for operand in expr.operands { @add_reads(edit live, operand) }
+  expr.walk(part => if @places.of_variable(part) is some(place) { live.add(place) })
 }
 
 // This and the functions below work backward: `live` is given for the end, and is left for the
@@ -83,9 +82,12 @@ fn Marker.statement(edit self, statement: Statement, edit live: Live, edit out: 
 // Takes a statement that has no blocks, and goes on to the next.
 fn Marker.plain(self, statement: Statement, edit live: Live, edit out: List<Statement>) {
   var ended = List<PlaceId>()
-  @places.for_each_variable([statement], place => if live.add(place) { ended.push(place) })
-  if statement is :assign(target, value) and target.kind is :local(_) {
-    if @places.of(target) is some(place) { live.remove(place) }
+  statement.walk(expr => {
+    if @places.of_variable(expr) is some(place) and live.add(place) { ended.push(place) }
+  })
+
+  if statement is :assign(target, value) and @places.of_variable(target) is some(place) {
+    live.remove(place)
     @add_reads(edit live, value)
   }
 

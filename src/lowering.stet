@@ -29,9 +29,7 @@ fn block(statements: [Statement], flag: Str) -> List<Statement> {
 }
 
 fn leaves(block: [Statement]) -> Bool {
-  var is_found = false
-  syntax.for_each_statement(block, statement => if statement is :leave_inlined { is_found = true })
-  is_found
+  syntax.has_statement(block, statement => statement is :leave_inlined)
 }
 
 // Rewrites statements that end a call, so that to run off their end is to leave it.
@@ -51,9 +49,9 @@ fn ending(statements: [Statement], flag: Str) -> List<Statement> {
   }
 
   // Otherwise they go in a loop that runs once.
-  var body = with_breaks(statements[first..], flag, in_loop: false), is_flagged = false
+  var body = with_breaks(statements[first..], flag, in_loop: false)
   if checker.can_finish(body) { body.push(:break_loop) }
-  syntax.for_each_expr(body, expr => if expr.kind == :local(flag) { is_flagged = true })
+  is_flagged = syntax.has_expr(body, expr => expr.kind == :local(flag))
   var out = before + [:repeat(Expr(:truth(true)), body, 0)]
   if is_flagged { out.push(set(flag, Expr(:truth(false)))) }
   out

@@ -53,12 +53,7 @@ pub fn dissolve(
 
 // Says whether a function makes a record, or has a call to see through.
 fn may_gain(function: Function, survey: Survey) -> Bool {
-  var count = 0
-  syntax.for_each_expr(function.body, expr => {
-    if expr.kind is :new(_, _) or (expr.kind is :call(name) and survey.record_helpers.has(name)) {
-      count += 1
-    }
+  syntax.has_expr(function.body, expr => {
+    expr.kind is :new(_, _) or (expr.kind is :call(name) and survey.record_helpers.has(name))
   })
-
-  count > 0
 }

@@ -3,7 +3,7 @@
 part places_meaning
 
 import ./locals { Locals }
-import ./syntax { Expr, Program, Slot, Statement }
+import ./syntax { Expr, Program, Slot }
 
 // Without a limit, records that each hold two of the next would need exponentially many variables.
 pub const max_inner_fields = 32
@@ -114,11 +114,9 @@ pub fn Places.of(self, expr: Expr) -> PlaceId? {
   }
 }
 
-// Calls `visit` for each mention in a block of a variable that holds a record.
-pub fn Places.for_each_variable(self, block: [Statement], visit: fn(PlaceId)) {
-  syntax.for_each_expr(block, expr => {
-    if expr.kind is :local(name) and @roots.get(name) is some(place) { visit(place) }
-  })
+// Returns the place of an expression that's a bare variable, if that holds a record.
+pub fn Places.of_variable(self, expr: Expr) -> PlaceId? {
+  if expr.kind is :local(name) { @roots.get(name) } else { none }
 }
 
 // Returns a place and all the places inside it.

@@ -176,34 +176,38 @@ pub fn Expr.is_harmless(self) -> Bool {
   true
 }
 
-fn Expr.walk(self, visit: fn(Expr)) {
+// Calls `visit` on this expression, and on each that's inside it.
+pub fn Expr.walk(self, visit: fn(Expr)) {
   visit(self)
   for operand in @operands { operand.walk(visit) }
 }
 
+// Calls `visit` on each expression in this statement and its blocks, and on each part of one.
+pub fn Statement.walk(self, visit: fn(Expr)) {
+  match self {
+    :assign(target, value) => {
+      target.walk(visit)
+      value.walk(visit)
+    }
+    :call(expr) | :leave(some(expr), _) => expr.walk(visit)
+    :print(items) => for item in items { item.walk(visit) }
+    :branch(condition, yes, no) => {
+      condition.walk(visit)
+      for_each_expr(yes, visit)
+      for_each_expr(no, visit)
+    }
+    :repeat(condition, body, _) => {
+      condition.walk(visit)
+      for_each_expr(body, visit)
+    }
+    :inlined(body) => for_each_expr(body, visit)
+    :break_loop | :continue_loop | :leave(none, _) | :leave_inlined | :forget(_) => {}
+  }
+}
+
 // Calls `visit` on each expression in a block, and on each part of one.
 pub fn for_each_expr(block: [Statement], visit: fn(Expr)) {
-  for statement in block {
-    match statement {
-      :assign(target, value) => {
-        target.walk(visit)
-        value.walk(visit)
-      }
-      :call(expr) | :leave(some(expr), _) => expr.walk(visit)
-      :print(items) => for item in items { item.walk(visit) }
-      :branch(condition, yes, no) => {
-        condition.walk(visit)
-        for_each_expr(yes, visit)
-        for_each_expr(no, visit)
-      }
-      :repeat(condition, body, _) => {
-        condition.walk(visit)
-        for_each_expr(body, visit)
-      }
-      :inlined(body) => for_each_expr(body, visit)
-      :break_loop | :continue_loop | :leave(none, _) | :leave_inlined | :forget(_) => {}
-    }
-  }
+  for statement in block { statement.walk(visit) }
 }
 
 // Calls `visit` on each statement in a block, at any depth.
@@ -226,4 +230,18 @@ pub fn for_each_statement(block: [Statement], visit: fn(Statement)) {
         | :forget(_) => {}
     }
   }
+}
+
+// Says whether `test` holds for any expression in a block, or for any part of one.
+pub fn has_expr(block: [Statement], test: fn(Expr) -> Bool) -> Bool {
+  var is_found = false
+  for_each_expr(block, expr => is_found = is_found or test(expr))
+  is_found
+}
+
+// Says whether `test` holds for any statement in a block, at any depth.
+pub fn has_statement(block: [Statement], test: fn(Statement) -> Bool) -> Bool {
+  var is_found = false
+  for_each_statement(block, statement => is_found = is_found or test(statement))
+  is_found
 }
