@@ -1,9 +1,9 @@
 // Leaves out the helpers' variables that only repeat something else. This comes after every other
 // pass, so that what stays has the order and the names that it would have had anyway.
-import ./meaning { Era, World, ask, evaluate, same_arguments }
 import ./printer
 import ./setters
 import ./stale
+import ./substitution { substituted }
 import ./syntax { Expr, Kind, Program, Slot, Statement, local }
 
 // A copy is a helper's variable that just one line sets, to a bare value. In a chain of them, each
@@ -103,14 +103,14 @@ fn without(block: [Statement], repeats: Map<Text, Expr>) -> List<Statement> {
   for statement in block {
     out.push(match statement {
       :assign(target, _) if target.kind is :local(name) and repeats.has(name) => continue
-      :assign(target, value) => :assign(replaced(target, repeats), replaced(value, repeats))
-      :call(call) => :call(replaced(call, repeats))
-      :print(items) => :print(items.map(item => replaced(item, repeats)))
+      :assign(target, value) => :assign(substituted(target, repeats), substituted(value, repeats))
+      :call(call) => :call(substituted(call, repeats))
+      :print(items) => :print(items.map(item => substituted(item, repeats)))
       :branch(condition, yes, no) =>
-        :branch(replaced(condition, repeats), without(yes, repeats), without(no, repeats))
+        :branch(substituted(condition, repeats), without(yes, repeats), without(no, repeats))
       :repeat(condition, body, key) =>
-        :repeat(replaced(condition, repeats), without(body, repeats), key)
-      :leave(value, at) => :leave(value.map(expr => replaced(expr, repeats)), at)
+        :repeat(substituted(condition, repeats), without(body, repeats), key)
+      :leave(value, at) => :leave(value.map(expr => substituted(expr, repeats)), at)
       :break_loop | :continue_loop => statement
       :inlined(_) | :leave_inlined => panic("inlined calls have been lowered")
       :forget(_) => panic("tidying has removed these")
@@ -118,52 +118,4 @@ fn without(block: [Statement], repeats: Map<Text, Expr>) -> List<Statement> {
   }
 
   out
-}
-
-fn replaced(expr: Expr, repeats: Map<Text, Expr>) -> Expr {
-  // It gives the original's answer, makes the same calls and stops in the same cases.
-  claim every world: World, era: Era {
-    if are_repeated(expr, repeats, world) {
-      evaluate(result, world, era) == evaluate(expr, world, era)
-    }
-  }
-
-  if expr.kind is :local(name) and repeats.get(name) is some(source) { return source }
-  var operands = List<Expr>()
-  for i, operand in expr.operands {
-    invariant operands.size == i
-    invariant every world: World {
-      if are_repeated(expr, repeats, world) {
-        every j in 0..i {
-          every era: Era {
-            evaluate(operands[j], world, era) == evaluate(expr.operands[j], world, era)
-          }
-        }
-      }
-    }
-
-    operands.push(replaced(operand, repeats))
-  }
-
-  changed = Expr(expr.kind, operands, expr.at)
-  prove every world: World, era: Era {
-    if are_repeated(expr, repeats, world) {
-      ask(changed, 0, world, era) == ask(expr, 0, world, era)
-    }
-  } by {
-    same_arguments(expr, changed, world, world, 0, era)
-  }
-
-  changed
-}
-
-// Says whether each copy that an expression reads has the value of what it repeats, in every era.
-spec fn are_repeated(expr: Expr, repeats: Map<Text, Expr>, world: World) -> Bool {
-  if expr.kind is :local(name) and repeats.get(name) is some(source) {
-    every era: Era {
-      evaluate(source, world, era) == :gives(world.local(name), era)
-    }
-  } else {
-    every i in 0..expr.operands.size { are_repeated(expr.operands[i], repeats, world) }
-  }
 }

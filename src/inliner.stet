@@ -3,8 +3,8 @@
 import ./calls { Survey }
 import ./hoist
 import ./locals { Locals }
-import ./meaning { Era, World, ask, evaluate, same_arguments }
 import ./nesting
+import ./substitution { substituted }
 import ./syntax { Expr, Function, Program, Statement, Type, local, set }
 
 type Inliner {
@@ -18,7 +18,7 @@ type Inliner {
 // The function whose statements are being copied. The outermost one keeps its names.
 data Frame {
   depth: Int = 0,                  // how many inlined calls it's inside
-  names: Map<Text, Text> = Map(),  // the variable that stands for each of its own
+  names: Map<Text, Expr> = Map(),  // the variable that stands for each of its own
   result: Text? = none,            // the variable that gets what it returns
 }
 
@@ -35,55 +35,6 @@ pub fn inline_calls(program: Program, survey: Survey, name: Str, nest: Str) -> F
 
   body = inliner.block(hoisted.body, Frame {})
   Function { ..hoisted, locals: inliner.locals.slots, body }
-}
-
-fn renamed(expr: Expr, names: Map<Text, Text>) -> Expr {
-  // The copy gives the original's answer, makes the same calls and stops in the same cases.
-  claim every callee: World, caller: World, era: Era {
-    if stands_for(caller, callee, names) {
-      evaluate(result, caller, era) == evaluate(expr, callee, era)
-    }
-  }
-
-  if expr.kind is :local(name) and names.get(name) is some(other) {
-    return Expr(:local(other), [], expr.at)
-  }
-
-  var operands = List<Expr>()
-  for i, operand in expr.operands {
-    invariant operands.size == i
-    invariant every callee: World, caller: World {
-      if stands_for(caller, callee, names) {
-        every j in 0..i {
-          every era: Era {
-            evaluate(operands[j], caller, era) == evaluate(expr.operands[j], callee, era)
-          }
-        }
-      }
-    }
-
-    operands.push(renamed(operand, names))
-  }
-
-  copied = Expr(expr.kind, operands, expr.at)
-  prove every callee: World, caller: World, era: Era {
-    if stands_for(caller, callee, names) {
-      ask(copied, 0, caller, era) == ask(expr, 0, callee, era)
-    }
-  } by {
-    same_arguments(expr, copied, callee, caller, 0, era)
-  }
-
-  copied
-}
-
-// Says whether each of the callee's variables has its value in the caller's variable for it.
-spec fn stands_for(caller: World, callee: World, names: Map<Text, Text>) -> Bool {
-  identical(caller.outside, callee.outside)
-    and identical(caller.unbuilt_fields, callee.unbuilt_fields)
-    and every name: Text {
-      caller.local(names.get(name) else name) == callee.local(name)
-    }
 }
 
 // Returns the functions to inline at this depth. A call that stayed inside an inlined one would be
@@ -106,24 +57,24 @@ fn Inliner.statement(edit self, statement: Statement, frame: Frame, edit out: Li
   names = frame.names
   out.push(match statement {
     :assign(target, call) if @is_inlined(call, frame) => {
-      :local(result) = renamed(target, names).kind else panic("the call was hoisted")
+      :local(result) = substituted(target, names).kind else panic("the call was hoisted")
       @call(call, result, frame)
     }
     :call(call) if @is_inlined(call, frame) => @call(call, none, frame)
-    :assign(target, value) => :assign(renamed(target, names), renamed(value, names))
-    :call(call) => :call(renamed(call, names))
-    :print(items) => :print(items.map(item => renamed(item, names)))
+    :assign(target, value) => :assign(substituted(target, names), substituted(value, names))
+    :call(call) => :call(substituted(call, names))
+    :print(items) => :print(items.map(item => substituted(item, names)))
     :branch(condition, yes, no) =>
-      :branch(renamed(condition, names), @block(yes, frame), @block(no, frame))
+      :branch(substituted(condition, names), @block(yes, frame), @block(no, frame))
     :repeat(condition, body, _) => {
       // Two copies of a loop need different keys.
       @loop_count += 1
       key = @loop_count
-      :repeat(renamed(condition, names), @block(body, frame), key)
+      :repeat(substituted(condition, names), @block(body, frame), key)
     }
     :leave(value, _) if frame.depth > 0 => {
       if value is some(expr) and frame.result is some(result) {
-        out.push(set(result, renamed(expr, names)))
+        out.push(set(result, substituted(expr, names)))
       }
 
       :leave_inlined
@@ -145,20 +96,21 @@ fn Inliner.call(edit self, call: Expr, wanted: Text?, caller: Frame) -> Statemen
 
   var body = List<Statement>()
   for i, parameter in callee.parameters {
-    argument = renamed(call.operands[i], caller.names)
-    if argument.kind is :local(variable) and not assigns(callee.body, parameter) {
+    argument = substituted(call.operands[i], caller.names)
+    if argument.kind is :local(_) and not assigns(callee.body, parameter) {
       // Neither can change during the call, so the caller's variable can serve for both.
-      frame.names[parameter] = variable
+      frame.names[parameter] = argument
     } else {
-      frame.names[parameter] = @variable(name, parameter, callee.locals[parameter].type)
-      body.push(set(frame.names[parameter], argument))
+      own = @variable(name, parameter, callee.locals[parameter].type)
+      frame.names[parameter] = local(own)
+      body.push(set(own, argument))
     }
   }
 
   if @nest is some(nest) { body.push(nesting.call(nest, Expr(:number(frame.depth)))) }
   for variable, slot in callee.locals {
     if not frame.names.has(variable) {
-      frame.names[variable] = @variable(name, variable, slot.type)
+      frame.names[variable] = local(@variable(name, variable, slot.type))
     }
   }
 
