@@ -1,5 +1,5 @@
-// Leaves out the helpers' variables that only repeat something else. This comes after every other
-// pass, so that what stays has the order and the names that it would have had anyway.
+// Leaves out the helpers' variables that only repeat something else. This is a pass of its own, so
+// that what stays has the order and the names that it would have had anyway.
 import ./printer
 import ./setters
 import ./stale

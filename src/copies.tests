@@ -157,8 +157,7 @@ test "the declarations at the top keep their order, and count as lines that set 
 // Expects the new program to be the model's, to the letter.
 fn check_with_model(source: Str) -> Edited {
   program = checker.read_program(source)
-  var unlowered = Map<Text, List<Statement>>()
-  with_copies = optimizer.dissolve(program, true, edit unlowered).program
+  with_copies = optimizer.dissolve(program, through_calls: true).optimized.program
   edited = copies_model.leave_out(printer.print(with_copies), program.functions.keys())
   expect printer.print(optimizer.optimize(program, through_calls: true).program) == edited.text
   edited

@@ -24,6 +24,15 @@ pub data Fate { is_dissolved: Bool = false, escapes: Set<Escape> = Set() }
 // A `new` that's left out can never run.
 pub type Fates = Map<Site, Fate>
 
+// Adds one function's fates. A `new` in a small function may have been inlined in others too.
+pub fn add_all(edit fates: Fates, found: Fates) {
+  for site, fate in found {
+    edit known = fates.get_or_insert(site, Fate {})
+    if fate.is_dissolved { known.is_dissolved = true }
+    known.escapes.add_all(fate.escapes)
+  }
+}
+
 // Returns lines that say what becomes of each `new` in the program that was read from `source`.
 // `extents` says why each call wasn't seen through, and is empty if none was to be.
 pub fn explain(

@@ -22,17 +22,15 @@ data Frame {
   result: Text? = none,            // the variable that gets what it returns
 }
 
-// Returns the function, hoisted, with an `:inlined` statement for each call that's seen through.
-// `nest` is the name of the function that nesting.stet adds.
-pub fn inline_calls(program: Program, survey: Survey, name: Str, nest: Str) -> Function {
-  is_deep = survey.deep.has(name)
-  hoisted = hoist.hoist(program, program.functions[name], survey.record_helpers, reuses: is_deep)
-  var inliner = Inliner {
-    locals: Locals(program, hoisted.locals),
-    survey,
-    nest: if is_deep { nest } else { none },
-  }
-
+// Returns a hoisted function with an `:inlined` statement for each call that's seen through. If
+// those calls have to be counted, `nest` is the name of the function that nesting.stet adds.
+pub fn inline_calls(
+  program: Program,
+  hoisted: Function,
+  survey: Survey,
+  take nest: Text?,
+) -> Function {
+  var inliner = Inliner { locals: Locals(program, hoisted.locals), survey, nest }
   body = inliner.block(hoisted.body, Frame {})
   Function { ..hoisted, locals: inliner.locals.slots, body }
 }

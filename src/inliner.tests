@@ -1,8 +1,7 @@
 import ./checker
-import ./fates { Fates }
 import ./lowering
+import ./optimizer
 import ./printer
-import ./rewriter
 import ./rewrites { expect_alike, main_body }
 import ./samples
 
@@ -11,8 +10,11 @@ fn inlined(source: Str) -> Text {
   program = checker.read_program(source)
   survey = calls.survey(program)
   var changed = copy program
-  for name, _ in program.functions {
-    changed.functions[name] = lowering.lower(program, inline_calls(program, survey, name, "nest"))
+  for name, function in program.functions {
+    is_deep = survey.deep.has(name)
+    hoisted = hoist.hoist(program, function, survey.record_helpers, reuses: is_deep)
+    with_calls = inline_calls(program, hoisted, survey, if is_deep { "nest" } else { none })
+    changed.functions[name] = lowering.lower(program, with_calls)
   }
 
   changed.functions["nest"] = nesting.function(program, "nest")
@@ -87,11 +89,9 @@ test "the variables that are added for a call are marked, along with their field
     fn f(l: L): P { var k = g return l.a }
     fn main(f_own: int) { var f_p: P = nil print(g + f(new L { a: f_p }).x) }
     `)
-  function = inline_calls(program, calls.survey(program), "main", "nest")
-  var found: Fates = Map()
-  slots = rewriter.rewrite(program, "main", function, edit found).locals
+  slots = optimizer.optimize(program, through_calls: true).program.functions["main"].locals
   expect slots.filter((_, slot) => not slot.is_for_call).keys().sorted().join(" ")
-    == "f_own f_p f_p_id f_p_x held serial"
+    == "f_own f_p f_p_id f_p_x held returned serial"
   expect slots.filter((_, slot) => slot.is_for_call).keys().sorted().join(" ")
     == "f_k f_l f_l_a f_l_a_id f_l_a_x f_l_id f_result f_result_id f_result_x"
 }

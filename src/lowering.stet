@@ -1,5 +1,6 @@
 // Writes a function's inlined calls in the language's own statements, which have no way to jump to
-// the end of one. This comes last, since the flag that it adds would hide which paths can run.
+// the end of one. The flag that it adds hides which paths can run, so the passes that follow paths
+// all take a function as it was before this.
 import ./checker
 import ./locals { Locals }
 import ./syntax { Expr, Function, Program, Statement, local, set }

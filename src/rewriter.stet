@@ -7,12 +7,9 @@ part escapes, flow
 
 import ./facts { Facts, Origin }
 import ./fates { Escape, Fate, Fates, Route, Site }
-import ./lifetimes
-import ./locals { Locals }
 import ./places { PlaceId, Places }
 import ./reads { Reader }
-import ./syntax { Expr, Function, Program, Statement, local, set }
-import ./tidy
+import ./syntax { Expr, Statement, local, set }
 import ./writes
 
 type Rewriter {
@@ -27,24 +24,17 @@ type Rewriter {
   loop_heads: Map<Size, Facts> = Map(),  // what held at the top of each loop when it was last seen
 }
 
-// The function must have been hoisted. This adds the fate of each `new` in it to `found`.
-pub fn rewrite(program: Program, name: Str, function: Function, edit found: Fates) -> Function {
-  places = Places(Locals(program, function.locals))
-  marked = lifetimes.mark(function.body, places)
+pub data Rewritten {
+  body: List<Statement>,
+  places: Places,  // with any that had to be added
+  fates: Fates,
+}
+
+// Rewrites the body of the function with this name.
+pub fn rewrite(name: Str, body: [Statement], take places: Places) -> Rewritten {
   var rewriter = Rewriter { name, places, facts: Facts() }
-  rewriter.block(marked)
-
-  // A `new` in a small function may have been inlined in other functions too.
-  for site, fate in rewriter.fates {
-    edit known = found.get_or_insert(site, Fate {})
-    if fate.is_dissolved { known.is_dissolved = true }
-    known.escapes.add_all(fate.escapes)
-  }
-
-  // The programmer's own numbers and truths are none of this pass's business.
-  scalars = function.locals.filter((_, slot) => slot.type is not :record(_))
-  body = tidy.tidy(rewriter.out, rewriter.places, Set.of(scalars.keys()))
-  Function { ..function, locals: rewriter.places.locals.slots, body }
+  rewriter.block(body)
+  Rewritten { body: rewriter.out, places: rewriter.places, fates: rewriter.fates }
 }
 
 fn Rewriter.reader(self) -> Reader { Reader { places: @places, facts: @facts } }

@@ -2,7 +2,7 @@
 // of a field up to date, and most of them turn out not to be needed.
 import bitset { BitSet }
 import ./places { Places }
-import ./syntax { Expr, Statement }
+import ./syntax { Expr, Slot, Statement }
 
 // The variables whose current values may still be used, by their numbers. It's copied at every
 // branch, on every trip round a loop.
@@ -19,9 +19,11 @@ type Tidier {
   loop_heads: Map<Size, List<Size>> = Map(),
 }
 
-// Assignments to the `protected` variables all stay. No run lasts long enough to overflow the
-// counter that ids are taken from.
-pub fn tidy(body: [Statement], places: Places, take protected: Set<Text>) -> List<Statement> {
+// `own` has the variables that the function had before it was rewritten. Its numbers and truths are
+// the programmer's business, so assignments to them all stay. No run lasts long enough to overflow
+// the counter that ids are taken from.
+pub fn tidy(body: [Statement], places: Places, own: Map<Text, Slot>) -> List<Statement> {
+  protected = Set.of(own.filter((_, slot) => slot.type is not :record(_)).keys())
   var tidier = Tidier { places, protected }, live: Live = BitSet()
   tidier.block(body, edit live)
 }
