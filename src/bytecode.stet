@@ -131,7 +131,7 @@ fn Compiler.statement(edit self, statement: Statement) {
     }
     :break_loop => @leave_loop(:jump(0))
     :continue_loop => @emit(:jump(@loops[@loops.size - 1].start))
-    :inlined(_) | :leave_inlined | :forget(_) => panic("the parser doesn't make these")
+    :inlined(_) | :leave_inlined | :forget(_) => panic(syntax.out_of_turn)
     :leave(value, _) => {
       if value is some(expr) { @value(expr) } else { @emit(:push(0)) }
       @emit(:leave)

@@ -86,8 +86,7 @@ pub fn can_finish(block: [Statement]) -> Bool {
     :branch(_, yes, no) => can_finish(yes) or can_finish(no)
     :repeat(condition, body, _) => condition.kind != :truth(true) or has_break(body)
     :assign(_, _) | :call(_) | :print(_) => true
-    :inlined(_) => panic("inlined calls have been lowered")
-    :forget(_) => panic("tidying has removed these")
+    :inlined(_) | :forget(_) => panic(syntax.out_of_turn)
   })
 }
 
@@ -130,7 +129,7 @@ fn Checker.statement(edit self, statement: Statement) {
       @block(body)
     }
     :break_loop | :continue_loop => {}
-    :inlined(_) | :leave_inlined | :forget(_) => panic("the parser doesn't make these")
+    :inlined(_) | :leave_inlined | :forget(_) => panic(syntax.out_of_turn)
     :leave(value, at) => match (value, @result) {
       (some(expr), some(slot)) => @require_type(expr, slot.type)
       (some(_), none) => fail mistake("this function doesn't return a value", at)

@@ -112,8 +112,7 @@ fn without(block: [Statement], repeats: Map<Text, Expr>) -> List<Statement> {
         :repeat(substituted(condition, repeats), without(body, repeats), key)
       :leave(value, at) => :leave(value.map(expr => substituted(expr, repeats)), at)
       :break_loop | :continue_loop => statement
-      :inlined(_) | :leave_inlined => panic("inlined calls have been lowered")
-      :forget(_) => panic("tidying has removed these")
+      :inlined(_) | :leave_inlined | :forget(_) => panic(syntax.out_of_turn)
     })
   }
 

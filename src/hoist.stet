@@ -67,8 +67,7 @@ fn Hoister.statement(edit self, original: Statement, edit out: List<Statement>) 
     }
     :leave(some(expr), at) => :leave(@value(expr, edit out), at)
     :leave(none, _) | :break_loop | :continue_loop => original
-    :inlined(_) | :leave_inlined => panic("calls are inlined after they're hoisted")
-    :forget(_) => panic("the rewriter adds these")
+    :inlined(_) | :leave_inlined | :forget(_) => panic(syntax.out_of_turn)
   }
 }
 

@@ -78,8 +78,7 @@ fn Inliner.statement(edit self, statement: Statement, frame: Frame, edit out: Li
       :leave_inlined
     }
     :leave(_, _) | :break_loop | :continue_loop => statement
-    :inlined(_) | :leave_inlined => panic("a function's calls are inlined just once")
-    :forget(_) => panic("the rewriter adds these")
+    :inlined(_) | :leave_inlined | :forget(_) => panic(syntax.out_of_turn)
   })
 }
 

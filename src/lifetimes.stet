@@ -75,7 +75,7 @@ fn Marker.statement(edit self, statement: Statement, edit live: Live, edit out: 
       if result is some(value) { @add_reads(edit live, value) }
       out.push(statement)
     }
-    :forget(_) => panic("a function is marked just once")
+    :forget(_) => panic(syntax.out_of_turn)
   }
 }
 

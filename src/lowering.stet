@@ -53,7 +53,7 @@ fn ending(statements: [Statement], flag: Str) -> List<Statement> {
   var body = with_breaks(statements[first..], flag, in_loop: false)
   if checker.can_finish(body) { body.push(:break_loop) }
   is_flagged = syntax.has_expr(body, expr => expr.kind == :local(flag))
-  var out = before + [:repeat(Expr(:truth(true)), body, 0)]
+  var out = before + [:repeat(Expr(:truth(true)), body, syntax.no_key)]
   if is_flagged { out.push(set(flag, Expr(:truth(false)))) }
   out
 }

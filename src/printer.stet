@@ -125,8 +125,7 @@ fn Writer.statement(edit self, statement: Statement) {
     :continue_loop => @line("continue")
     :leave(some(value), _) => @line("return {@value(value)}")
     :leave(none, _) => @line("return")
-    :inlined(_) | :leave_inlined => panic("inlined calls have been lowered")
-    :forget(_) => panic("tidying has removed these")
+    :inlined(_) | :leave_inlined | :forget(_) => panic(syntax.out_of_turn)
   }
 }
 

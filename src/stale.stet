@@ -63,7 +63,7 @@ fn Finder.statement(edit self, statement: Statement, edit live: Live) {
       _ = @after_calls.pop()
     }
     :leave_inlined => live = copy @after_calls[@after_calls.size - 1]
-    :forget(_) => panic("tidying has removed these")
+    :forget(_) => panic(syntax.out_of_turn)
     :leave(result, _) => {
       live.clear()
       if result is some(value) { @value(value, edit live) }

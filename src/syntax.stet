@@ -67,15 +67,21 @@ pub type Statement =
   | call(Expr)
   | print(List<Expr>)
   | branch(condition: Expr, yes: List<Statement>, no: List<Statement>)
-  // no other loop in the function has its key
+  // The passes know a loop by its key. No two in a function share one, unless it's `no_key`.
   | repeat(condition: Expr, body: List<Statement>, key: Size)
   | break_loop
   | continue_loop
   | leave(value: Expr?, at: Size)
-  // These three only exist while a function is being optimized.
+  // These three aren't in the language. optimizer.stet shows which passes can meet them.
   | inlined(body: List<Statement>)  // a function's body, in place of a call to it
   | leave_inlined                   // jumps to the end of the nearest one
   | forget(List<PlaceId>)           // variables whose current records will never be read again
+
+// The key of each loop that lowering adds. No pass reads a key after that.
+pub const no_key = 0
+
+// What a pass panics with if it meets a statement that only exists between other passes.
+pub const out_of_turn = "by the order in optimizer.stet, this kind of statement can't be here"
 
 // A field, a variable or a global.
 pub data Slot {
