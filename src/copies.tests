@@ -95,12 +95,18 @@ const paths: List<(Text, Bool)> = [
   (`while g < 2 { bump() break } print(k)`, true),
   (`while k + g < 2 { bump() }`, true),
   (`while bump() > 0 { return } print(k)`, true),
+  (`while bump() == 0 { print(k) break }`, true),
   (`while g < 2 { while other == 0 { g = 2 return } break } print(k)`, false),
 ]
 
 test "a copy of a global stays just if a path leads from a change of it to a read" {
   (body, is_stale) = paths[each(0..paths.size)]
   expect given_global(body).contains("var f_k = g") == is_stale
+}
+
+test "even the test of a `while true` is taken to go either way" {
+  expect given_global(`if other == 0 { g = 1 while true { return } } print(k)`)
+    .starts_with("var returned = false var f_k = g")
 }
 
 test "a copy that's made on each turn of a loop goes, though its source changes between turns" {

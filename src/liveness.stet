@@ -1,87 +1,89 @@
 // Walks a function's body backward, and tracks what's live: what some path will still read. The
 // walk follows the branches, loops, jumps and inlined calls, and a `Pass` does the rest.
+// The passes are in lifetimes.stet, tidy.stet and stale.stet, and each gives the reasons for its
+// choices.
 //
 // Wherever a function here or in a pass takes `edit live`, that's given for the end of the code and
 // is left for its start. In the same way, statements are added to `out` last first.
-import bitset { BitSet }
+import ./live_sets { LiveSet }
 import ./syntax { Expr, Statement }
 
-// Each pass numbers the things that it tracks. They're bits, since they're copied at every branch,
-// on every trip round a loop.
-pub type Live = BitSet
-
 // A block that has been walked: what the pass made of it, and what's live at its start.
-pub data Walked { block: List<Statement>, live: Live }
+pub data Walked<L> { block: List<Statement>, live: L }
 
-pub data LoopEnds {
-  head: Live,
-  after: Live,
-  carried: Live = BitSet(),  // all that's live at the loop's jumps, if `jumps_keep_live`
+pub data LoopEnds<L> {
+  head: L,
+  after: L,
+  carried: L,  // the head, and with `jumps_keep_live`, all that's live at the loop's jumps
 }
 
 // A pass may be given the same code several times, until what's live in a loop stops growing. It
 // must never make less live because more was.
 pub trait Pass {
+  type Live: LiveSet
+
   // Whether what the next line needs stays live at a `break`, a `continue` or a `return`.
   const jumps_keep_live: Bool = false
 
   // Whether only a jump can leave a `while true`. Otherwise its test may go either way, as any may.
   const trusts_while_true: Bool = false
 
-  add_reads(edit self, expr: Expr, edit live: Live)
+  add_reads(edit self, expr: Expr, edit live: Self.Live)
 
   // Takes a statement that has no blocks, and isn't a jump.
-  plain(edit self, statement: Statement, edit live: Live, edit out: List<Statement>)
+  plain(edit self, statement: Statement, edit live: Self.Live, edit out: List<Statement>)
 
   // Takes an `if`. `live` has what either arm needs, and the condition is left for this to read.
   branch(
     edit self,
     condition: Expr,
-    take yes: Walked,
-    take no: Walked,
-    edit live: Live,
+    take yes: Walked<Self.Live>,
+    take no: Walked<Self.Live>,
+    edit live: Self.Live,
   ) -> Statement?
 
   // Takes a loop whose condition has been read, after the last trip round it.
   repeat(
     edit self,
     condition: Expr,
-    take body: Walked,
+    take body: Walked<Self.Live>,
     key: Size,
-    take ends: LoopEnds,
+    ends: LoopEnds<Self.Live>,
     edit out: List<Statement>,
   )
 }
 
+type Saved<L: LiveSet> = L.Saved
+
 type Walk<P: Pass> {
   pass: P,
-  loops: List<LoopEnds> = [],
-  after_calls: List<Live> = [],  // for each inlined call that's open
-  // What each loop's body made live at its top, when it was last seen. These are lists, since a
-  // long function has many loops, and bits for each would take room for all of its variables.
-  loop_needs: Map<Size, List<Size>> = Map(),
+  loops: List<LoopEnds<P.Live>> = [],
+  after_calls: List<P.Live> = [],  // for each inlined call that's open
+  // what was live at the top of each inner loop when it was last seen
+  loop_heads: Map<Size, Saved<P.Live>> = Map(),
 }
 
-// Returns what a pass makes of a function's body, and the pass as that left it.
-pub fn walk<P: Pass>(take pass: P, body: [Statement]) -> (List<Statement>, P) {
-  var walker = Walk { pass }, live: Live = BitSet()
+// Returns what a pass makes of a function's body, and the pass as that left it. `live` is empty.
+pub fn walk<P: Pass>(take pass: P, body: [Statement], take live: P.Live) -> (List<Statement>, P) {
+  var walker = Walk { pass }
   out = walker.block(body, edit live)
   (out, walker.pass)
 }
 
-fn Walk.block(edit self, block: [Statement], edit live: Live) -> List<Statement> {
+fn Walk.block(edit self, block: [Statement], edit live: P.Live) -> List<Statement> {
   var out = List<Statement>()
   for statement in reverse block { @statement(statement, edit live, edit out) }
   out.reverse()
   out
 }
 
-fn Walk.apart(edit self, block: [Statement], take live: Live) -> Walked {
+// Walks a block with its own copy of what's live.
+fn Walk.apart(edit self, block: [Statement], take live: P.Live) -> Walked<P.Live> {
   out = @block(block, edit live)
   Walked { block: out, live }
 }
 
-fn Walk.statement(edit self, statement: Statement, edit live: Live, edit out: List<Statement>) {
+fn Walk.statement(edit self, statement: Statement, edit live: P.Live, edit out: List<Statement>) {
   match statement {
     :assign(_, _) | :call(_) | :print(_) | :forget(_) => @pass.plain(statement, edit live, edit out)
     :branch(condition, yes, no) => {
@@ -121,32 +123,25 @@ fn Walk.repeat(
   condition: Expr,
   body: [Statement],
   key: Size,
-  edit live: Live,
+  edit live: P.Live,
   edit out: List<Statement>,
 ) {
   after = copy live
   if P.trusts_while_true and condition.kind is :truth(true) { live.clear() }
   @pass.add_reads(condition, edit live)
-  without_body = copy live
 
   // Starting from the last visit's answer keeps nested loops from taking exponential time.
-  if @loop_needs.get(key) is some(earlier) { live.add_all(BitSet.of(earlier)) }
+  // An outermost loop is only visited once.
+  if @loop_heads.get(key) is some(earlier) { live.add_saved(earlier) }
   loop {
-    @loops.push(LoopEnds { head: live, after })
+    @loops.push(LoopEnds { head: live, after, carried: live })
     walked = @apart(body, live)
     ends = @loops.pop() else panic("the loop was just pushed")
     if live.has_all(walked.live) {
-      @loop_needs[key] = difference(live, without_body)
+      if not @loops.is_empty() { @loop_heads[key] = live.saved() }
       return @pass.repeat(condition, walked, key, ends, edit out)
     }
 
     live.add_all(walked.live)
   }
-}
-
-// Returns what's live at one point and not at another.
-pub fn difference(live: Live, other: Live) -> List<Size> {
-  var rest = copy live
-  rest.remove_all(other)
-  rest.list()
 }

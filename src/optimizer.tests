@@ -157,6 +157,11 @@ test "a record that a variable no longer holds isn't kept up to date for it" {
   expect allocations(body, each(0, 2, 3)) == 0
 }
 
+test "a value that's always replaced inside a `while true` is still given before it" {
+  expect rewritten(`var p = new Point { x: n, y: 0 } while true { p.x = 5 break } print(p.x)`)
+    == `var p_x = n while true { p_x = 5 break } print(p_x)`
+}
+
 test "a test whose branches come to nothing is dropped, unless it can fail" {
   start = `var p = new Point { x: 1, y: 2 }`
   expect rewritten("{start} if n % 2 == 0 \{ p.x = 3 } print(p.y)") == `var p_y = 2 print(p_y)`

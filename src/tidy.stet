@@ -1,6 +1,7 @@
 // Removes the assignments whose values are never used. The rewriter keeps every id and every copy
 // of a field up to date, and most of them turn out not to be needed.
-import ./liveness { Live, LoopEnds, Pass, Walked }
+import bitset { BitSet }
+import ./liveness { LoopEnds, Pass, Walked }
 import ./places { Places }
 import ./syntax { Expr, Slot, Statement }
 
@@ -12,25 +13,27 @@ type Tidier { places: read Places, protected: Set<Text> }
 // the counter that ids are taken from.
 pub fn tidy(body: [Statement], places: Places, own: Map<Text, Slot>) -> List<Statement> {
   protected = Set.of(own.filter((_, slot) => slot.type is not :record(_)).keys())
-  liveness.walk(Tidier { places, protected }, body).0
+  liveness.walk(Tidier { places, protected }, body, BitSet()).0
 }
 
 fn Tidier.number(self, variable: Str) -> Size {
   @places.locals.slots.position(variable) else panic("every variable has a slot")
 }
 
-fn Tidier.add_if_variable(self, expr: Expr, edit live: Live) {
+fn Tidier.add_if_variable(self, expr: Expr, edit live: BitSet) {
   if expr.kind is :local(name) { live.add(@number(name)) }
 }
 
 // This doesn't trust a `while true`. That only keeps a few needless assignments, and to drop them
 // would change the programs that are printed.
 Tidier is Pass {
-  fn add_reads(edit self, expr: Expr, edit live: Live) {
+  Live = BitSet
+
+  fn add_reads(edit self, expr: Expr, edit live: BitSet) {
     expr.walk(part => @add_if_variable(part, edit live))
   }
 
-  fn plain(edit self, statement: Statement, edit live: Live, edit out: List<Statement>) {
+  fn plain(edit self, statement: Statement, edit live: BitSet, edit out: List<Statement>) {
     match statement {
       :assign(target, value) if target.kind is :local(name) => {
         is_needed = live.remove(@number(name)) or @protected.has(name)
@@ -57,9 +60,9 @@ Tidier is Pass {
   fn branch(
     edit self,
     condition: Expr,
-    take yes: Walked,
-    take no: Walked,
-    edit live: Live,
+    take yes: Walked<BitSet>,
+    take no: Walked<BitSet>,
+    edit live: BitSet,
   ) -> Statement? {
     if yes.block.is_empty() and no.block.is_empty() and condition.is_harmless() { return none }
     @add_reads(condition, edit live)
@@ -69,9 +72,9 @@ Tidier is Pass {
   fn repeat(
     edit self,
     condition: Expr,
-    take body: Walked,
+    take body: Walked<BitSet>,
     key: Size,
-    take _ends: LoopEnds,
+    _ends: LoopEnds<BitSet>,
     edit out: List<Statement>,
   ) {
     out.push(:repeat(condition, body.block, key))
