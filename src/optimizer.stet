@@ -95,7 +95,8 @@ fn dissolve_function(program: Program, survey: Survey, name: Str, nest: Str) -> 
   places = Places(Locals(program, function.locals))
   function.body = lifetimes.mark(function.body, places)
   rewritten = rewriter.rewrite(name, function.body, places)
-  function.body = tidy.tidy(rewritten.body, rewritten.places, function.locals)
+  function.body = take rewritten.body
+  function.body = tidy.tidy(function.body, rewritten.places, function.locals)
   function.locals = rewritten.places.locals.slots
 
   lowered = lowering.lower(program, function)

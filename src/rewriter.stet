@@ -32,6 +32,8 @@ pub data Rewritten {
 
 // Rewrites the body of the function with this name.
 pub fn rewrite(name: Str, body: [Statement], take places: Places) -> Rewritten {
+  from places
+
   var rewriter = Rewriter { name, places, facts: Facts() }
   rewriter.block(body)
   Rewritten { body: rewriter.out, places: rewriter.places, fates: rewriter.fates }
