@@ -23,7 +23,8 @@ They hold with and without `--through-calls`.
 - A call's `(`, and a `return`'s value, have to begin on the same line as the word before them.
 - A text has no escapes, and can't hold a quote, a control character or a mark that changes its
   direction. If a quote follows such a character on its line, the error points to the character, as in
-  "a text can't hold U+0009". Otherwise it points to the opening quote, and says that there's no closing one.
+  "a text can't hold U+0009". Otherwise it points to the opening quote, and says that there's
+  no closing one.
 - A run has no time limit, and never frees a record: each takes 8 bytes a field until the run ends.
 - A run that's interrupted may lose lines that it printed to a file or a pipe.
 - If both programs stop with the same error, `compare` says so and exits with 0.
@@ -67,4 +68,5 @@ They hold with and without `--through-calls`.
 - In or below a recursion, all calls to a helper share its variables. So those of a helper that's
   called twice in one such function are often set on several lines, and stay.
 - When a copy goes, the other lines keep their order and their names, and the explanation and the
-  counts stay the same. Nothing is worked out afterward, so `true ? a : b` or an empty `if` may be printed.
+  counts stay the same. Nothing is worked out afterward, so `true ? a : b` or an empty `if` may be
+  printed.

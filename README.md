@@ -1,22 +1,35 @@
 # dissolve
 
-An optimizer that replaces short-lived records with plain variables. It builds a real record only in
-the runs where the record escapes: it's passed to a function, returned, or stored in a global or in
-a real record. With `--through-calls`, a call to a small function isn't an escape.
+dissolve is an optimizer for programs that make many records and throw them away at once. It reads a
+program in a small language, which is described below, and prints one that does the same with fewer
+allocations.
 
-    stet build -o tmp/dissolve
-    tmp/dissolve rewrite examples/rare.rec               # the new program, and why its records remain
-    tmp/dissolve compare examples/shoreline.rec 1000000  # that, and both versions' allocations
-    tmp/dissolve count examples/shoreline.rec 1000000    # only the allocations
-    tmp/dissolve run examples/shoreline.rec 1000         # just run a program
+It *dissolves* each record, which means that it keeps the record's fields in plain variables. It builds
+the real record only in a run where the record *escapes*, by being passed to a function, returned, or
+stored in a global or in a real record.
 
-The numbers are the arguments of the program's `main`, and `-` as the file reads standard input. The
-shoreline goes from 3,000,010 records to 20. `count` does all that `compare` does, with the same errors
-and exit codes, but prints only the lines from `// Allocations` on.
+## Running it
+
+Build the command with `stet build -o tmp/dissolve`. It has four subcommands:
+
+- `rewrite FILE` prints the new program, and explains why each record that remains has to be built.
+- `compare FILE NUMBERS` does that too, and then runs both programs and counts their allocations.
+- `count FILE NUMBERS` does all that `compare` does, with the same errors, but prints only the counts.
+- `run FILE NUMBERS` just runs a program as it's written.
+
+The numbers are the arguments of the program's `main`. If the file is `-`, standard input is read.
+
+The exit code is 1 if the program that `run` runs stops with an error, and 2 for a mistake in the
+command line or the program. It's 3 if output was lost, and 4 if the rewrite failed one of the checks
+under "What you can rely on".
 
 ## An example
 
-examples/rare.rec has this `main`:
+In examples/rare.rec, a point is only stored if `n` is large:
+
+    record Point { x: int, y: int }
+
+    global kept: Point
 
     fn main(n: int) {
       var p = new Point { x: n, y: 2 }
@@ -27,8 +40,13 @@ examples/rare.rec has this `main`:
       print(p.x, p == kept)
     }
 
-`tmp/dissolve compare examples/rare.rec 7` prints its declarations, and then this. The explanation
-and the counts are comments, so the output can be run as it is.
+This rewrites it, and runs both versions with 7 for `n`. The explanation and the counts are comments,
+so the output can be run as it is.
+
+    $ tmp/dissolve compare examples/rare.rec 7
+    record Point { x: int, y: int }
+
+    global kept: Point
 
     fn main(n: int) {
       var serial = 0
@@ -55,36 +73,52 @@ and the counts are comments, so the output can be run as it is.
     //   in all          1       0
     // Both programs gave the same output (1 line).
 
-A record that hasn't been built has a serial number, here in `p_id`, which becomes 0 once it's built.
-Names with the same number mean the same record, so a change or a build is repeated for each of them.
-The numbers only appear where the answer depends on the path that a run takes.
+The point now lives in `p_x` and `p_y`. Until a record is built, it has a serial number, here in `p_id`,
+which then becomes 0. Names with the same number mean the same record, so when the record is changed or
+built through one of them, the others are brought up to date. The numbers only appear where the answer
+depends on the path that a run takes.
 
-A record that's put in a field of a dissolved record stays dissolved if it's small: at most 32
-fields, counting those of the records that it can hold. A linked record, such as a list's node, isn't.
+A larger example measures a shoreline in a million steps:
+
+    $ tmp/dissolve count examples/shoreline.rec 1000000
+    // Allocations     before      after
+    //   Point      2,000,000         10
+    //   Stretch    1,000,000          0
+    //   Marker            10         10
+    //   in all     3,000,010         20
+    // Both programs gave the same output (4 lines).
+
+Its stretches hold points, and both are dissolved. A record that's put in a field of a dissolved record
+stays dissolved if it has at most 32 fields, counting those of the records that it can hold. A linked
+record, such as a list's node, has to be built when it's put in a field.
 
 ## Seeing through calls
 
-`rewrite`, `compare` and `count` take `--through-calls`, and `run` refuses it. A record that's passed to
-a small function, or returned from one, then stays dissolved. This walk goes from 2,000,001 records to 10:
+With `--through-calls`, a record doesn't escape by being passed to a small function, or returned from
+one. `rewrite`, `compare` and `count` take this option, and `run` refuses it. This walk passes its points
+to small functions, or *helpers*, so without the option it builds them all:
 
-    tmp/dissolve count --through-calls examples/walk.rec 1000000
+    $ tmp/dissolve count --through-calls examples/walk.rec 1000000
+    // Allocations     before      after
+    //   Point      2,000,001         10
+    //   in all     2,000,001         10
+    // Both programs gave the same output (1 line).
 
 A function's size is the number of its statements, at any depth, plus the size of the function called
 for each call that's written in it. It's small if that's at most 100, and it can't reach a recursion.
-The explanation says why any other function wasn't seen through:
+The explanation says why any other function wasn't seen through, in a line such as this:
 
-    //   6:37 new Point: built at once, since it's
     //       passed to `walk` on line 6 (`walk` can reach a recursion)
 
-The body of a small function that takes or returns a record goes in place of each call to it, and a
-small function that's no longer called is left out. In or below a recursion, you'll see calls such as
-`nest(2)`. They only nest as deep as the original's call did, so that a run which goes past a million
-nested calls stops at the same point.
+The body of a helper that takes or returns a record goes in place of each call to it, and a helper
+that's no longer called is left out. In or below a recursion, you'll see calls such as `nest(2)`. They
+only nest as deep as the original's call did, so that a run which goes past a million nested calls stops
+at the same point.
 
-A helper's variables are named after it, as in `sub_a_x`. One that's set on just one line, to a bare
-variable, global, number, `true`, `false` or `nil`, is left out, and what it repeats is written in its
-place. Your function's own variables all stay. So does a copy that's needed, because what it copied may
-be set before it's read, or because it's `nil` and a field of it is used:
+A helper's variables are named after it, as in `sub_a_x`. One of them is a *copy* if it's set on just
+one line, to a bare variable, global, number, `true`, `false` or `nil`. A copy is left out, and what it
+repeats is written in its place. Your function's own variables all stay. So does a copy that's needed,
+because it's `nil` and a field of it is used, or because what it copied may be set before it's read:
 
     var take_was = p_x
     p_x = 0
@@ -110,83 +144,87 @@ be set before it's read, or because it's `nil` and a field of it is used:
 - **A program stops with an error** on overflow, division by zero, a field of nil, or more than a
   million nested calls.
 
-The exit code is 1 if `run`'s program stops with an error, 2 for a mistake in the command line or the
-program, 3 if output was lost, and 4 if the rewrite failed one of the checks below.
+## What you can rely on
 
-## What's proved, checked and tested
+The new program is meant to print what yours prints, stop with the same error, and never allocate more.
+Two names should mean the same record just when they did before, and a change through one should be seen
+through the other. NOTES.md has these rules in full.
 
-The proofs are about single steps of the rewrite. That the steps add up to a right program is only
-tested. src/meaning.stet says what an expression means to the proofs, whatever its calls do. Of the
-interpreter that runs your programs, only the arithmetic is proved to agree with it.
+- **For one run, you can have that checked.** `compare` and `count` run both programs on your numbers.
+  They give counts only if both printed the same and ended in the same way, and the new one allocated
+  no more records of any type. Otherwise they exit with 4.
+- **A new program is only printed if it can be read back.** That's checked every time, by parsing its
+  text and checking its types.
+- **For all runs, it's tested and not proved.** Some single steps of the rewrite are proved. That the
+  steps add up to a right program is only tested, on thousands of random programs.
 
-**Proved of the new program's code**
+### What's proved
 
-The first three suppose that all is well just before that code runs: the new variables hold the
-original's records, and what the optimizer knows about them is true. In a real run, that's so only of
-the variables that will still be read, since the optimizer forgets the others, and a later step
-removes the assignments to them. That this does no harm is only tested.
+The proofs use their own definition of what an expression means, in src/meaning.stet, which allows for
+anything that a call may do. Of the interpreter that runs your programs, only `+ - * / %` and the
+comparisons of ints are proved to agree with it: they're exact, or stop with the right error. The rest
+of the interpreter is only tested, and so are reading a program and checking its types.
+
+Three proofs are about the code that stands in for a dissolved record. **They suppose that all is well
+just before that code runs:** that the new variables hold the original's records, and that what the
+optimizer knows about them is true. In a real run, that's so only of the variables that will still be
+read, since the optimizer stops keeping the others up to date. That this does no harm is only tested.
+
 - A rewritten expression gives the original's answer, makes the same calls and stops with the same
-  error. That includes `==` and `!=` on records, and reading a field through any name. The proof doesn't
-  cover handing over an unbuilt record, or picking one by `?:`, which earlier steps take care of.
-- A change to an unbuilt record's field reaches every name for the record, and no other variable. The
-  proof doesn't cover a field that holds a small record.
-- A build evaluates its `new` once, gives the result to every name for the record, and clears their
-  serial numbers, so the test that guards another build is false. Other records keep their numbers.
-  This supposes that the records inside it were built first.
-- A negated condition gives the opposite answer, with the same calls and errors.
-- A calculation that's judged safe to drop can't stop the program, make a call or allocate.
-- An expression that's copied from a small function gives the same answer, makes the same calls and
-  stops with the same error, supposing that the caller's variables for it hold the function's values.
-- So does an expression that reads what a helper's copies repeat, in place of the copies. This supposes
-  that each copy still equals what it repeats, and that no call in the expression changes that.
+  error. That includes `==` and `!=` on records, and reading a field through any name. It leaves out an
+  expression that passes a dissolved record to a call or a `new`, or picks one by `?:`. Earlier steps
+  deal with those.
+- A change to a dissolved record's field reaches every name for the record, and no other variable. This
+  leaves out a field that can hold another dissolved record.
+- When a record is built, just one is made and every name for it gets it. Their serial numbers become
+  0, so it isn't built again, and other records keep theirs. This supposes that the records inside it
+  were built first.
 
-**Proved of the rest**
-- The optimizer tracks which names may or must share an unbuilt record, which are nil if they don't
-  hold one, and which `new` may have made it. If all that is true, it misses none of a record's names,
-  nor its `new`. It stays true through each single update: for a `new`, an assignment, a build, a test
-  of a serial number or a meeting of two paths. Choosing the updates for a statement is only tested.
+These smaller steps are proved too:
+
+- A condition that's negated gives the opposite answer, with the same calls and errors.
+- A calculation that's judged safe to drop can't stop the program, make a call or allocate.
+- An expression keeps its answer, its calls and its errors when other things are written in place of its
+  variables, as they are when a helper's body is moved or its copies are left out. This supposes that
+  each has the value of the variable that it replaces, and that no call in the expression changes that.
+- The optimizer tracks which names may or must share a dissolved record, which are otherwise nil, and
+  which `new` may have made it. If all that is true, it misses none of a record's names, nor its `new`.
+  It stays true when the optimizer takes account of one `new`, one assignment, one record being built,
+  one test of a serial number, or two paths meeting. Which of those a statement needs is only tested.
 - A variable that the optimizer adds never has the name of an existing variable or global, and no two
   fields or serial numbers share a variable. `nest` never has the name of an existing function.
-- Given a function's count of statements and what's known of each function that it calls, it's judged
-  small, too large or recursive as above. Counting those, and finding recursions, is only tested.
-- A helper's copies form chains, in which each repeats an earlier one. Every copy in a chain is chosen
-  to go, unless the chain is needed: then its first stays, and is read in place of the rest. Finding the
-  chains, deciding which are needed and removing the lines are only tested.
-- The interpreter's `+ - * / %` and comparisons of ints are exact, or stop with the right error. The
-  rest of it is only tested, as are reading a program and checking its types.
-- Given the results of two runs, `compare` gives counts exactly when they printed the same, ended
-  the same way, and the new one allocated no more of any record type. That the counts it prints
-  are right is only tested.
+- A function is rightly judged small, too large or recursive, given its count of statements and what's
+  known of each function that it calls. Counting those, and finding recursions, is only tested.
+- Where copies repeat each other in a chain, all of them are chosen to go, unless the chain is needed.
+  Then its first stays, and is read in place of the rest. Finding the chains, deciding which are needed
+  and removing the lines are only tested.
+- Given the results of two runs, `compare` gives counts exactly when they agree as described above.
+  That the counts it prints are right is only tested.
 
-**Checked each time**
-- `rewrite`, `compare` and `count` parse and type-check the new program's text before they print.
-- `compare` and `count` run that text and the original, on your numbers, and compare them as above.
-
-**Only tested**
+### What's only tested
 
 Hand-written cases and 5,000 random programs run in both versions on a separate, plain interpreter,
-which watches how the original's records escape. 2,000 of them have random record types (empty,
-linked, or on either side of 32 fields), names that clash with the optimizer's, and extreme numbers.
-6,000 run with `--through-calls`, of which 5,000 are further ones whose functions call each other.
-- That the rewrite as a whole is right: the same output and errors, the same answers to `==`, changes
-  seen through every name, and no more allocations of any type. Nothing else checks what the proofs
-  suppose, or the other steps: moving parts of expressions into statements, creating and assigning
-  unbuilt records, choosing where to build and with which fields, carrying the analysis through
-  branches, loops and records inside records, finding where a variable is no longer needed, and
-  printing.
-- The rest of inlining: passing arguments and results, `return`, sharing variables between calls and
-  leaving functions out. That a run which goes too deep stops at the same point is tried at a million
-  calls by hand-written cases, and at limits of 1 to 5 by 500 random programs.
-- That leaving out a helper's copies changes no run, and that just the right ones go. For 1,100 random
-  programs, the new program has to match, to the letter, a plain model that edits it a line at a time.
-- That it builds nothing needlessly. A run of the new program that ends without an error has to
-  allocate exactly as many records of each type as escaped.
-- That the explanation is true. The first way in which each record escaped is among its reasons, none
-  escapes that's "never built", and no `new` runs that's "never reached".
-- That the deepest expression that's accepted, in each of 121 shapes, is read back once it's printed.
+which watches how the original's records escape. 2,000 of them have odd record types, names that clash
+with the optimizer's, and extreme numbers. Another 6,000 runs use `--through-calls`. The tests check
+these things:
 
-test/speed_shared_records.sh checks that each kind of statement is rewritten in seconds when 120 names
-may all share their records. test/speed_calls.sh does so for a `main` with calls on each of 300 lines,
-and for one with 30,000 copies. test/speed_branches.sh and test/speed_moving_points.sh allow 5 s for
-chains of `else if`s, loops with many jumps, and loops that move hundreds of points along.
-Their memory was only measured by hand.
+- The rewrite as a whole keeps the rules above. Nothing else checks what the proofs suppose, or any step
+  that they don't name, such as making and assigning dissolved records, choosing where to build them,
+  following branches, loops and jumps, putting a helper's body in place of a call, and printing.
+- Nothing is built needlessly. A run that ends without an error allocates exactly as many records of
+  each type as escaped.
+- The explanation is true. The first way in which each record escaped is among its reasons, none
+  escapes that's "never built", and no `new` runs that's "never reached".
+- A run that nests too many calls stops at the same point. Hand-written cases try that at a million
+  calls, and 500 random programs try it at limits of 1 to 5.
+- Just the right copies are left out. For 1,100 random programs, the new program has to match, to the
+  letter, a plain model that edits it a line at a time.
+- The deepest expression that's accepted, in each of 121 shapes, can be read back once it's printed.
+- Large programs are rewritten in seconds. The scripts test/speed_*.sh try functions with many branches,
+  with many calls, with loops that move hundreds of points along, and with many names that share their
+  records. Their memory was only measured by hand.
+
+## Working on it
+
+`stet prove` checks the proofs, and `stet test --scripts` runs the tests. To read the code, start with
+src/optimizer.stet, which shows the passes in their order.
